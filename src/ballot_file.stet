@@ -1,0 +1,125 @@
+// Reads a file of ballots, such as this one:
+//
+//     # The candidates come first.
+//     candidates: Ada, Bo, Cy
+//     Ada > Cy
+//     12: Bo > Ada > Cy
+import unicode
+import ./election { Ballot, Candidate, Election, Positive, Ranking }
+
+pub type Mistake =
+  | not_utf8
+  | no_candidates
+  | blank_name
+  | bad_name(Text)
+  | repeated_name(Text)
+  | unknown_name(Text)
+  | bad_copies(Text)
+  | too_many_ballots
+
+pub type Problem =
+  | on_line(Int, Mistake)
+  | no_ballots
+  | too_few_candidates(candidates: Int, seats: Int)
+
+fn Mistake.message(self) -> Text {
+  match self {
+    :not_utf8 => "the line isn't UTF-8"
+    :no_candidates => "expected the candidates first, as in \"candidates: Ada, Bo, Cy\""
+    :blank_name => "a name is missing"
+    :bad_name(name) => "the name \"{name}\" can't begin with #, or have >, : or a control character"
+    :repeated_name(name) => "\"{name}\" is named twice"
+    :unknown_name(name) => "\"{name}\" isn't a candidate"
+    :bad_copies(copies) => "expected a number of ballots before the colon, not \"{copies}\""
+    :too_many_ballots => "there are too many ballots to count"
+  }
+}
+
+pub fn Problem.message(self) -> Text {
+  match self {
+    :on_line(number, mistake) => "line {number}: {mistake.message()}"
+    :no_ballots => "there are no ballots"
+    :too_few_candidates(candidates, seats) =>
+      "{candidates.with_noun("candidate")} can't fill {seats.with_noun("seat")}"
+  }
+}
+
+// Finds a candidate by name, whatever its case.
+pub fn find_candidate(names: [Text], name: Str) -> Candidate? {
+  key = unicode.name_key(name)
+  names.find_where(known => unicode.name_key(known) == key)
+}
+
+// A name that began with # would turn its supporters' ballots into comments.
+fn is_usable(name: Str) -> Bool {
+  not name.starts_with("#")
+    and name.chars.all(c => c is not '>' | ':' and not c.is_unsafe_to_print())
+}
+
+fn parse_candidates(line: Str) -> List<Text> {
+  (label, some(list)) = line.cut(':') else fail Mistake.no_candidates
+  if unicode.name_key(label) != "candidates" { fail Mistake.no_candidates }
+
+  var names = List<Text>()
+  for part in list.split(',') {
+    name = unicode.trim(part)
+    if name.is_empty() { fail Mistake.blank_name }
+    if not is_usable(name) { fail Mistake.bad_name(name) }
+    if find_candidate(names, name) is not none { fail Mistake.repeated_name(name) }
+    names.push(name)
+  }
+
+  names
+}
+
+fn parse_ranking(names: [Text], text: Str) -> Ranking {
+  var ranking = Ranking()
+  for part in text.split('>') {
+    name = unicode.trim(part)
+    if name.is_empty() { fail Mistake.blank_name }
+    candidate = find_candidate(names, name) else fail Mistake.unknown_name(name)
+    if ranking.has(candidate) { fail Mistake.repeated_name(name) }
+    ranking.push(candidate)
+  }
+
+  ranking
+}
+
+fn parse_ballot(names: [Text], line: Str) -> Ballot {
+  (before, some(after)) = line.cut(':')
+    else return Ballot { ranking: parse_ranking(names, line), copies: 1 }
+
+  digits = unicode.trim(before)
+  number = digits.parse_digits(10) else fail Mistake.bad_copies(digits)
+  copies = Positive.of(number) else fail Mistake.bad_copies(digits)
+  Ballot { ranking: parse_ranking(names, after), copies }
+}
+
+// What the lines so far have said.
+type Contents { names: List<Text> = [], ballots: List<Ballot> = [], cast: Int = 0 }
+
+fn Contents.add_line(edit self, bytes: [u8]) {
+  line = unicode.trim(bytes.utf8() else fail Mistake.not_utf8)
+  if line.is_empty() or line.starts_with("#") { return }
+
+  if @names.is_empty() {
+    @names = parse_candidates(line)
+  } else {
+    ballot = parse_ballot(@names, line)
+    @cast = @cast.checked_add(ballot.copies) else fail Mistake.too_many_ballots
+    @ballots.push(ballot)
+  }
+}
+
+pub fn parse(file: [u8], seats: Positive) -> Election {
+  var contents = Contents {}
+  without_mark = file.strip_prefix("\u{feff}") else file
+  for index, line in without_mark.split('\n').list() {
+    contents.add_line(line) catch mistake { fail Problem.on_line(index + 1, mistake) }
+  }
+
+  Contents { names, ballots, .. } = take contents
+  if ballots.is_empty() { fail Problem.no_ballots }
+  if names.size < seats { fail Problem.too_few_candidates(names.size, seats) }
+  Election { names, ballots, seats }
+}

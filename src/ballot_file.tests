@@ -1,0 +1,56 @@
+fn refusal(file: [u8], seats: Positive = 1) -> Text {
+  _ = parse(file, seats) catch problem { return problem.message() }
+  "accepted"
+}
+
+test "reads names, rankings and copies" {
+  election = parse("# 2027\ncandidates: Ada, Bo Li, Cy\n\nAda > Cy\n12: Bo Li>Ada\n", 2)
+  expect election.names == ["Ada", "Bo Li", "Cy"]
+  expect election.ballots
+    == [Ballot { ranking: [0, 2], copies: 1 }, Ballot { ranking: [1, 0], copies: 12 }]
+  expect election.ballots_cast() == 13
+}
+
+test "case, spacing, line endings and how an accent was typed don't matter" {
+  election = parse("\u{feff}Candidates : Zo\u{eb},Bo\r\n\t2 :\u{a0}bo >  ZOE\u{308} \r\n", 1)
+  expect election.ballots == [Ballot { ranking: [1, 0], copies: 2 }]
+}
+
+test "a ballot that can't be read stops the count" {
+  for (ballot, message) in [
+    ("Ada > Bob", "\"Bob\" isn't a candidate"),
+    ("Ada, Bo", "\"Ada, Bo\" isn't a candidate"),
+    ("Ada > Bo > ada", "\"ada\" is named twice"),
+    ("Ada > > Bo", "a name is missing"),
+    ("3:", "a name is missing"),
+    ("0: Ada", "expected a number of ballots before the colon, not \"0\""),
+    ("-1: Ada", "expected a number of ballots before the colon, not \"-1\""),
+    ("candidates: Cy", "expected a number of ballots before the colon, not \"candidates\""),
+    ("9223372036854775807: Ada", "there are too many ballots to count"),
+  ] {
+    expect refusal("candidates: Ada, Bo\nBo\n{ballot}\nAda") == "line 3: {message}"
+  }
+
+  expect refusal(concat(["candidates: Ada\n", [0xff]])) == "line 2: the line isn't UTF-8"
+}
+
+test "the candidates come first, with names that a ballot can use" {
+  expect refusal(each("Ada > Bo", "2: Ada")).starts_with("line 1: expected the candidates first")
+  expect refusal("candidates: Ada, ADA") == "line 1: \"ADA\" is named twice"
+  expect refusal("candidates: Ada,") == "line 1: a name is missing"
+  name = each("#1", "a>b", "a:b", "a\u{1b}b")
+  expect refusal("candidates: Ada, {name}").starts_with("line 1: the name \"{name}\" can't")
+}
+
+test "an election needs ballots, and a candidate for each seat" {
+  expect refusal(each("", "candidates: Ada\n")) == "there are no ballots"
+  expect refusal("candidates: Ada, Bo\nAda", 3) == "2 candidates can't fill 3 seats"
+  expect refusal("candidates: Ada, Bo\nAda", 2) == "accepted"
+}
+
+test "a damaged file is refused or read, and never panics" (position: u8, new_byte: u8?) {
+  var file = copy "# x\ncandidates: Ada, Bo\nAda > Bo\n12: Bo\n".bytes
+  index = Int(position) % file.size
+  if new_byte is some(byte) { file[index] = byte } else { file.truncate(index) }
+  expect not refusal(file).is_empty()
+}

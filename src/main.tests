@@ -1,0 +1,40 @@
+// These tests run the real main on a simulated machine.
+import server/scenarios { CommandResult, run_command, start_command }
+
+const three_way = "candidates: Ada, Bo, Cy\nAda > Bo\nBo > Ada\nCy > Ada\n"
+
+fn with_tool(scene: fn()) {
+  scenarios.run(main, autostart: false, files: [("three", three_way)], scene)
+}
+
+test "reads a file or standard input" with scenarios {
+  with_tool(() => {
+    expect run_command("three --seats 1") == CommandResult { stdout: "3 ballots\n" }
+    expect run_command("- -s 1", input: three_way) == run_command("three --seats 1")
+  })
+}
+
+test "a mistake in the ballots exits with 1, and prints no result" with scenarios {
+  with_tool(() => {
+    expect run_command("- -s 1", input: "{three_way}Dee\n")
+      == CommandResult { exit_code: 1, stderr: "tiefall: line 5: \"Dee\" isn't a candidate\n" }
+  })
+}
+
+test "a wrong command line or a missing file exits with 2" with scenarios {
+  with_tool(() => {
+    expect run_command("x -s 1")
+      == CommandResult { exit_code: 2, stderr: "tiefall: \"x\": no such file or folder\n" }
+    expect run_command("three").exit_code == 2
+    expect run_command("three --seats 0").exit_code == 2
+    expect run_command("--help").stdout.contains("--seats N")
+  })
+}
+
+test "a reader that goes away ends the tool with 141" with scenarios {
+  with_tool(() => {
+    process = start_command("three -s 1")
+    process.close_output()
+    expect process.wait_for_exit(1m) == 141
+  })
+}
