@@ -6,6 +6,9 @@ pub type Candidate = Size
 // Candidates in order of preference, the favorite first.
 pub type Ranking = List<Candidate>
 
+// The winners, in the order of the list of candidates.
+pub type Board = List<Candidate>
+
 pub type Positive = Int where it >= 1, "has to be at least 1"
 
 // One ranking, and the number of members who handed it in.
