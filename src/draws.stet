@@ -1,0 +1,89 @@
+// Follows every drawing of lots, and visits each situation only once.
+import ./count { Count }
+import ./election { Board, Candidate, Election }
+import ./fraction { Fraction }
+
+// A position in the list of ties.
+pub type TieId = Size
+
+// The chance of each board that's still possible.
+pub type Odds = Map<Board, Fraction>
+
+// Where a count stops next.
+pub type Stop = board(Board) | tie(TieId)
+
+// One way for a lot to fall.
+pub data Branch { loser: Candidate, next: Stop }
+
+pub data Tie { count: Frozen<Count>, branches: List<Branch>, odds: Odds }
+
+// A tie comes after all those that it can lead to.
+pub type Draws { pub readonly ties: List<Tie>, pub readonly first: Stop }
+
+type Explorer { ties: List<Tie> = [], seen: Map<Frozen<Count>, TieId> = Map() }
+
+pub fn follow(election: Election) -> Draws {
+  var count = Count.start(election), explorer = Explorer {}
+  count.advance()
+  first = explorer.visit(Frozen.of(count))
+  Draws { ties: take explorer.ties, first }
+}
+
+fn after_lot(count: Count, loser: Candidate) -> Count {
+  var next = copy count
+  next.eliminate(loser)
+  next.advance()
+  next
+}
+
+fn Explorer.visit(edit self, count: Frozen<Count>) -> Stop {
+  if @seen.get(count) is some(id) { return :tie(id) }
+
+  tied = match count.next_step() {
+    :finish(board) => return :board(board)
+    :draw(last) => last
+    :elect(_) | :transfer | :eliminate(_) => panic("a count only stops at a draw or at its end")
+  }
+
+  var branches = List<Branch>()
+  for loser in tied {
+    branches.push(Branch { loser, next: @visit(Frozen.of(after_lot(count.value, loser))) })
+  }
+
+  id = @ties.size
+  odds = average_odds(@ties, branches)
+  @ties.push(Tie { count, branches, odds })
+  @seen[count] = id
+  :tie(id)
+}
+
+fn odds_at(ties: [Tie], stop: Stop) -> Odds {
+  match stop {
+    :board(board) => Map.of_pairs([(board, Fraction.whole(1))])
+    :tie(id) => ties[id].odds
+  }
+}
+
+// The lot is fair, so each branch has the same weight.
+fn average_odds(ties: [Tie], branches: [Branch]) -> Odds {
+  var odds = Odds()
+  for branch in branches {
+    for board, chance in odds_at(ties, branch.next) {
+      edit total = odds.get_or_insert(board, Fraction.whole(0))
+      total = total.add(chance.divided_by(branches.size))
+    }
+  }
+
+  odds
+}
+
+pub fn Draws.odds(self, stop: Stop) -> Odds { odds_at(@ties, stop) }
+
+pub fn seat_chance(odds: Odds, candidate: Candidate) -> Fraction {
+  var total = Fraction.whole(0)
+  for board, chance in odds {
+    if board.has(candidate) { total = total.add(chance) }
+  }
+
+  total
+}

@@ -1,0 +1,86 @@
+import random
+import ./election { Ballot }
+import ./model { History }
+import ./samples { Sketch, election_of }
+
+fn odds_of(election: Election) -> Odds {
+  draws = follow(election)
+  draws.odds(draws.first)
+}
+
+fn chances(election: Election) -> List<Text> {
+  odds = odds_of(election)
+  List.filled_by(election.names.size, candidate => "{seat_chance(odds, candidate)}")
+}
+
+// Every history of six candidates has a chance that's a whole number of these parts.
+const parts = 60.pow(5)
+
+fn model_odds(histories: [History]) -> Odds {
+  var shares = Map<Board, Int>(), odds = Odds()
+  for history in histories {
+    shares.get_or_insert(history.board, 0) += parts / history.one_in
+  }
+
+  for board, share in shares { odds[board] = Fraction.whole(u64(share)).divided_by(parts) }
+  odds
+}
+
+test "with no tie there's one board" {
+  draws = follow(election_of(1, "A, B; 2: A; B"))
+  expect draws.ties.is_empty()
+  expect draws.first == :board([0])
+}
+
+test "a tie's chances depend on where the votes go next" {
+  expect chances(election_of(1, "A, B, C; A > B; B > A; C > A")) == ["2/3", "1/3", "0"]
+  expect chances(election_of(1, "A, B, C; A > C; B; 2: C")) == ["0", "0", "1"]
+  expect chances(election_of(1, "A, B, C; A > B; B; 2: C")) == ["0", "1/4", "3/4"]
+}
+
+test "identical situations are merged" {
+  // There are 10! / 3! orders of drawing, but only one tie for each set of 4 or more.
+  election = election_of(3, "A, B, C, D, E, F, G, H, I, J; A; B; C; D; E; F; G; H; I; J")
+  expect follow(election).ties.size == 1024 - 1 - 10 - 45 - 120
+  expect chances(election).all(chance => chance == "3/10")
+}
+
+test "the odds are those of following every draw one by one" (sketch: Sketch) {
+  election = sketch.election()
+  expect odds_of(election) == model_odds(model.histories(election))
+}
+
+test "the chances of a seat add up to the seats" (sketch: Sketch) {
+  election = sketch.election()
+  odds = odds_of(election)
+  var total = Fraction.whole(0)
+  for candidate in 0..election.names.size { total = total.add(seat_chance(odds, candidate)) }
+
+  expect total == Fraction.whole(u64(election.seats))
+}
+
+test "no lot takes away the seats that a group has the quotas for" (sketch: Sketch) {
+  election = sketch.election()
+  quota = Count.start(election).quota()
+  odds = odds_of(election)
+  for example in election.ballots {
+    for size in 1..=example.ranking.size {
+      group = example.ranking[..size].sorted()
+      loyal = election.ballots.filter(ballot => ballot.ranking.first_items(size).sorted() == group)
+      due = min(size, loyal.sum(ballot => ballot.copies) / quota)
+      for board, _ in odds { expect board.count(member => group.has(member)) >= due }
+    }
+  }
+}
+
+test "shuffling the ballots one by one changes no chance" (sketch: Sketch, seed: u64) {
+  election = sketch.election()
+  var ballots = election.ballots.flat_map(ballot => List.filled(ballot.copies, Ballot {
+    ranking: ballot.ranking,
+    copies: 1,
+  }))
+
+  var rng = random.new(seed)
+  rng.shuffle(edit ballots)
+  expect chances(Election { ..election, ballots }) == chances(election)
+}
