@@ -18,3 +18,7 @@ pub data Election { names: List<Text>, ballots: List<Ballot>, seats: Positive }
   where seats <= names.size
 
 pub fn Election.ballots_cast(self) -> Int { @ballots.sum(ballot => ballot.copies) }
+
+pub fn Election.names_of(self, candidates: [Candidate]) -> Text {
+  candidates.map(candidate => @names[candidate]).join(", ")
+}

@@ -4,6 +4,7 @@ import io
 import system
 import ./ballot_file
 import ./election { Positive }
+import ./report
 
 // Follows every drawing of lots through a ranked-ballot election.
 data Options {
@@ -15,8 +16,7 @@ Options is cli.Cli { ballots as "BALLOTS", seats as "-s --seats N" }
 
 fn run(options: Options) -> Text {
   file = io.reader_or_stdin(options.ballots.path()).read_all()
-  election = ballot_file.parse(file, options.seats)
-  "{election.ballots_cast().with_noun("ballot")}\n"
+  report.write(ballot_file.parse(file, options.seats))
 }
 
 fn report_error(exit_code: u8, message: Str) -> u8 {

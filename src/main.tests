@@ -9,7 +9,8 @@ fn with_tool(scene: fn()) {
 
 test "reads a file or standard input" with scenarios {
   with_tool(() => {
-    expect run_command("three --seats 1") == CommandResult { stdout: "3 ballots\n" }
+    expect run_command("three --seats 1")
+      == CommandResult { stdout: report.write(ballot_file.parse(three_way, 1)) }
     expect run_command("- -s 1", input: three_way) == run_command("three --seats 1")
   })
 }

@@ -20,7 +20,7 @@ expect_text() {
 
 printf 'candidates: Ada, Bo\nAda\nBo\n' > ballots
 expect_exit 0 "$PROGRAM" ballots --seats 1
-expect_text out '2 ballots'
+expect_text out 'Ada  1/2  50.0%'
 
 expect_exit 1 "$PROGRAM" ballots --seats 3
 expect_text err "2 candidates can't fill 3 seats"
