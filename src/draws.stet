@@ -20,6 +20,12 @@ pub data Tie { count: Frozen<Count>, branches: List<Branch>, odds: Odds }
 // A tie comes after all those that it can lead to.
 pub type Draws { pub readonly ties: List<Tie>, pub readonly first: Stop }
 
+// How much a tie matters, the most first.
+pub type Verdict =
+  | decisive  // The lot changes the odds, so members should witness it.
+  | neutral   // The lot changes no odds, but a later one still decides the board.
+  | harmless  // The board is the same whatever happens.
+
 type Explorer { ties: List<Tie> = [], seen: Map<Frozen<Count>, TieId> = Map() }
 
 pub fn follow(election: Election) -> Draws {
@@ -86,4 +92,24 @@ pub fn seat_chance(odds: Odds, candidate: Candidate) -> Fraction {
   }
 
   total
+}
+
+pub fn Draws.verdict(self, id: TieId) -> Verdict {
+  tie = @ties[id]
+  if tie.odds.size == 1 { return :harmless }
+  if tie.branches.all(branch => @odds(branch.next) == tie.odds) { :neutral } else { :decisive }
+}
+
+// Returns the chance that each tie comes up at all.
+pub fn Draws.tie_chances(self) -> List<Fraction> {
+  var chances = List.filled(@ties.size, Fraction.whole(0))
+  if @first is :tie(id) { chances[id] = Fraction.whole(1) }
+  for id, tie in reverse @ties {
+    share = chances[id].divided_by(tie.branches.size)
+    for branch in tie.branches {
+      if branch.next is :tie(next) { chances[next] = chances[next].add(share) }
+    }
+  }
+
+  chances
 }

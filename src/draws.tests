@@ -1,5 +1,5 @@
 import random
-import ./election { Ballot }
+import ./election { Ballot, Positive }
 import ./model { History }
 import ./samples { Sketch, election_of }
 
@@ -16,14 +16,19 @@ fn chances(election: Election) -> List<Text> {
 // Every history of six candidates has a chance that's a whole number of these parts.
 const parts = 60.pow(5)
 
+fn as_odds(shares: Map<Board, Int>) -> Odds {
+  var odds = Odds()
+  for board, share in shares { odds[board] = Fraction.whole(u64(share)).divided_by(parts) }
+  odds
+}
+
 fn model_odds(histories: [History]) -> Odds {
-  var shares = Map<Board, Int>(), odds = Odds()
+  var shares = Map<Board, Int>()
   for history in histories {
     shares.get_or_insert(history.board, 0) += parts / history.one_in
   }
 
-  for board, share in shares { odds[board] = Fraction.whole(u64(share)).divided_by(parts) }
-  odds
+  as_odds(shares)
 }
 
 test "with no tie there's one board" {
@@ -83,4 +88,75 @@ test "shuffling the ballots one by one changes no chance" (sketch: Sketch, seed:
   var rng = random.new(seed)
   rng.shuffle(edit ballots)
   expect chances(Election { ..election, ballots }) == chances(election)
+}
+
+fn first_verdict(seats: Positive, lines: Str) -> Verdict {
+  draws = follow(election_of(seats, lines))
+  :tie(id) = draws.first else panic("the sample has a tie")
+  draws.verdict(id)
+}
+
+test "each kind of tie" {
+  expect first_verdict(1, "A, B; A; B") == :decisive
+  expect first_verdict(1, "A, B, C, D; A; B; 3: C; 2: D") == :harmless
+  expect first_verdict(1, "A, B, C, D; A; B; 3: C; 3: D") == :neutral
+}
+
+// Returns the ties that a history passes through, each with the lots that were lost before it.
+fn Draws.route(self, history: History) -> List<(TieId, List<Candidate>)> {
+  var stop = copy @first, route = List<(TieId, List<Candidate>)>()
+  for at, loser in history.losers {
+    :tie(id) = stop else panic("the model has a tie here")
+    route.push((id, history.losers[..at]))
+    branch = @ties[id].branches.first_where(each => each.loser == loser) else panic("not tied")
+    stop = branch.next
+  }
+
+  expect stop == :board(history.board)
+  route
+}
+
+test "a tie is harmless exactly when all histories through it end alike" (sketch: Sketch) {
+  draws = follow(sketch.election())
+  histories = model.histories(sketch.election())
+  for history in histories {
+    for (id, before) in draws.route(history) {
+      others = histories.filter(other => other.losers.first_items(before.size) == before)
+      expect (draws.verdict(id) == :harmless) == others.all(other => other.board == history.board)
+    }
+  }
+}
+
+test "a tie's chance is that of the histories through it" (sketch: Sketch) {
+  draws = follow(sketch.election())
+  var shares = List.filled(draws.ties.size, 0)
+  for history in model.histories(sketch.election()) {
+    for (id, _) in draws.route(history) { shares[id] += parts / history.one_in }
+  }
+
+  expect draws.tie_chances() == shares.map(share => Fraction.whole(u64(share)).divided_by(parts))
+}
+
+// Shares out `weight` among the boards, when a cheat picks the loser of each unwitnessed draw.
+fn Draws.rig(self, stop: Stop, weight: Int, edit cheat: random.Rng, edit shares: Map<Board, Int>) {
+  match stop {
+    :board(board) => shares.get_or_insert(board, 0) += weight
+    :tie(id) => {
+      branches = @ties[id].branches
+      if @verdict(id) == :decisive {
+        for branch in branches {
+          @rig(branch.next, weight / branches.size, edit cheat, edit shares)
+        }
+      } else {
+        @rig(branches[cheat.below(branches.size)].next, weight, edit cheat, edit shares)
+      }
+    }
+  }
+}
+
+test "rigging every draw that has no witnesses changes no odds" (sketch: Sketch, seed: u64) {
+  draws = follow(sketch.election())
+  var cheat = random.new(seed), shares = Map<Board, Int>()
+  draws.rig(draws.first, parts, edit cheat, edit shares)
+  expect as_odds(shares) == draws.odds(draws.first)
 }
