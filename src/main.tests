@@ -2,6 +2,8 @@
 import server/scenarios { CommandResult, run_command, start_command }
 
 const three_way = "candidates: Ada, Bo, Cy\nAda > Bo\nBo > Ada\nCy > Ada\n"
+const board: [u8] = embed "../examples/board.txt"
+const board_report: [u8] = embed "../examples/board.report"
 
 fn with_tool(scene: fn()) {
   scenarios.run(main, autostart: false, files: [("three", three_way)], scene)
@@ -12,6 +14,15 @@ test "reads a file or standard input" with scenarios {
     expect run_command("three --seats 1")
       == CommandResult { stdout: report.write(ballot_file.parse(three_way, 1)) }
     expect run_command("- -s 1", input: three_way) == run_command("three --seats 1")
+  })
+}
+
+test "the example of sixty ballots, in either order" with scenarios {
+  lines = board.utf8_lossy().lines().map(line => "{line}\n")
+  backward = (lines[..2] + lines[2..].reversed()).join("")
+  with_tool(() => {
+    expect run_command("- --seats 3", input: each(lines.join(""), backward))
+      == CommandResult { stdout: board_report.utf8_lossy() }
   })
 }
 

@@ -1,25 +1,52 @@
 // Writes up the draws for the members.
 import unicode
-import ./count { Count }
-import ./draws { Draws, Odds }
-import ./election { Board, Election }
+import ./count { Count, Standing }
+import ./draws { Branch, Draws, Odds, Stop, Tie, TieId, Verdict }
+import ./election { Board, Candidate, Election }
 import ./fraction { Fraction }
 
 type Report {
   election: read Election,
   draws: Draws,
   odds: Odds,
-  board_numbers: Map<Board, Int>,  // The likeliest is first, and has number 1.
+  board_numbers: Map<Board, Int>,     // The likeliest is first, and has number 1.
+  tie_entries: Map<TieId, TieEntry>,  // in the order of their numbers
 }
+
+data TieEntry { number: Int, verdict: Verdict, chance: Fraction }
 
 fn Report.new(election: Election) -> Report {
   followed = draws.follow(election)
   odds = followed.odds(followed.first)
-  var boards = odds.keys().sorted(), board_numbers = Map<Board, Int>()
-  boards.sort_with((a, b) => odds[a].exceeds(odds[b]))
-  for index, board in boards { board_numbers[board] = index + 1 }
+  Report {
+    election,
+    board_numbers: number_boards(odds),
+    tie_entries: number_ties(followed),
+    draws: followed,
+    odds,
+  }
+}
 
-  Report { election, draws: followed, odds, board_numbers }
+fn number_boards(odds: Odds) -> Map<Board, Int> {
+  var boards = odds.keys().sorted(), numbers = Map<Board, Int>()
+  boards.sort_with((a, b) => odds[a].exceeds(odds[b]))
+  for index, board in boards { numbers[board] = index + 1 }
+  numbers
+}
+
+// The draws to witness get the lowest numbers. Within each kind, ties are in the count's order.
+fn number_ties(followed: Draws) -> Map<TieId, TieEntry> {
+  verdicts = List.filled_by(followed.ties.size, id => followed.verdict(id))
+  rounds = followed.ties.map(tie => tie.count.candidates(:eliminated).size)
+  chances = followed.tie_chances()
+
+  var ids = List.filled_by(followed.ties.size, id => TieId(id)), entries = Map<TieId, TieEntry>()
+  ids.sort_by(id => (Int(verdicts[id]), rounds[id]))
+  for index, id in ids {
+    entries[id] = TieEntry { number: index + 1, verdict: verdicts[id], chance: chances[id] }
+  }
+
+  entries
 }
 
 pub fn heading(election: Election) -> Text {
@@ -56,7 +83,85 @@ fn Report.boards(self) -> Text {
   "Possible boards\n" + indented_table(rows, [:left, :right, :right, :left])
 }
 
+// Names the board if it's settled, and otherwise the next tie.
+fn Report.outcome(self, stop: Stop) -> Text {
+  match stop {
+    :board(board) => "board {@board_numbers[board]}"
+    :tie(id) if @tie_entries[id].verdict == :harmless =>
+      @outcome(:board(@draws.ties[id].odds.keys()[0]))
+    :tie(id) => "tie {@tie_entries[id].number}"
+  }
+}
+
+// Says who is tied, and what has happened by then.
+fn Report.situation(self, id: TieId) -> Text {
+  tie = @draws.ties[id]
+  entry = @tie_entries[id]
+  tied = tie.branches.map(branch => branch.loser)
+  tally = tie.count.tally()
+  votes = Fraction(tally.held[tied[0]], tally.scale)
+  noun = if votes == Fraction.whole(1) { "vote" } else { "votes" }
+
+  var text = "Tie {entry.number}: {@election.names_of(tied)}, with {votes} {noun} each\n"
+  text += "  Chance that it comes up: {entry.chance} ({entry.chance.percent()})\n"
+  for (label, standing) in [("elected", Standing.elected), ("out", Standing.eliminated)] {
+    decided = tie.count.candidates(standing)
+    if not decided.is_empty() { text += "  Already {label}: {@election.names_of(decided)}\n" }
+  }
+
+  text
+}
+
+// Shows what each result of the lot does to the candidates whose chances depend on it.
+fn Report.stakes(self, tie: Tie) -> Text {
+  branch_odds = tie.branches.map(branch => @draws.odds(branch.next))
+  var rows: List<List<Text>> = [["If out", "Then"]]
+  for branch in tie.branches {
+    rows.push([@election.names[branch.loser], @outcome(branch.next)])
+  }
+
+  for candidate, name in @election.names {
+    chances = branch_odds.map(odds => draws.seat_chance(odds, candidate))
+    if chances.all(chance => chance == chances[0]) { continue }
+
+    rows[0].push(name)
+    for index, chance in chances { rows[index + 1].push("{chance}") }
+  }
+
+  indented_table(rows, [])
+}
+
+fn Report.sequels(self, branches: [Branch]) -> Text {
+  outcomes = Set.of(branches.map(branch => @outcome(branch.next)))
+  "  Then: {outcomes.keys().join(" or ")}\n"
+}
+
+table introduction(verdict: Verdict) -> (Str, Str) {
+  :decisive => ("Draws to witness", "Each changes the odds. Its table gives the chances of a seat after the lot.")
+  :neutral  => ("Neutral ties", "These change no odds, though a later draw still decides the board.")
+  :harmless => ("Harmless ties", "Every way of settling one of these leads to the same board.")
+}
+
+fn Report.ties(self, verdict: Verdict) -> Text {
+  (title, explanation) = introduction(verdict)
+  count = @tie_entries.count((_, entry) => entry.verdict == verdict)
+  if count == 0 { return "{title}: none\n" }
+
+  var text = "{title}: {count.with_commas()}\n{explanation}\n"
+  for id, entry in @tie_entries {
+    if entry.verdict != verdict { continue }
+
+    tie = @draws.ties[id]
+    text += "\n" + @situation(id)
+    text += if verdict == :decisive { @stakes(tie) } else { @sequels(tie.branches) }
+  }
+
+  text
+}
+
 pub fn write(election: Election) -> Text {
   report = Report(election)
-  [heading(election), report.chances(), report.boards()].join("\n")
+  var sections: List<Text> = [heading(election), report.chances(), report.boards()]
+  for verdict in Verdict.all { sections.push(report.ties(verdict)) }
+  sections.join("\n")
 }
