@@ -168,6 +168,25 @@ pub fn Count.eliminate(edit self, loser: Candidate) {
   @is_transfer_due = true
 }
 
+// Returns the hopefuls who have no votes, if the seats can be filled without them. They have
+// nothing to pass on, so they'd go out one after another, whatever order the lots chose.
+pub fn Count.doomed(self) -> List<Candidate> {
+  hopefuls = @candidates(:hopeful)
+  without_votes = hopefuls.filter(candidate => not @piles.any(pile => pile.is_with(candidate)))
+  others = @candidates(:elected).size + hopefuls.size - without_votes.size
+  if others >= @seats { without_votes } else { [] }
+}
+
+// Settles a tie against `loser`. The doomed all go out at once, since drawing among n of them one
+// by one would pass through 2^n situations to reach the same one.
+pub fn Count.lose_lot(edit self, loser: Candidate) {
+  doomed = @doomed()
+  @eliminate(loser)
+  for other in doomed {
+    if other != loser { @eliminate(other) }
+  }
+}
+
 // Moves each pile to its first hopeful candidate.
 pub fn Count.transfer(edit self) {
   var piles = List<Pile>()

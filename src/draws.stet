@@ -37,7 +37,7 @@ pub fn follow(election: Election) -> Draws {
 
 fn after_lot(count: Count, loser: Candidate) -> Count {
   var next = copy count
-  next.eliminate(loser)
+  next.lose_lot(loser)
   next.advance()
   next
 }

@@ -1,5 +1,5 @@
 import random
-import ./election { Ballot, Positive }
+import ./election { Ballot, Positive, Ranking }
 import ./model { History }
 import ./samples { Sketch, election_of }
 
@@ -13,8 +13,8 @@ fn chances(election: Election) -> List<Text> {
   List.filled_by(election.names.size, candidate => "{seat_chance(odds, candidate)}")
 }
 
-// Every history of six candidates has a chance that's a whole number of these parts.
-const parts = 60.pow(5)
+// Every history of up to eight candidates has a chance that's a whole number of these parts.
+const parts = 7 * 7 * 60.pow(7)
 
 fn as_odds(shares: Map<Board, Int>) -> Odds {
   var odds = Odds()
@@ -48,6 +48,40 @@ test "identical situations are merged" {
   election = election_of(3, "A, B, C, D, E, F, G, H, I, J; A; B; C; D; E; F; G; H; I; J")
   expect follow(election).ties.size == 1024 - 1 - 10 - 45 - 120
   expect chances(election).all(chance => chance == "3/10")
+}
+
+test "candidates with no votes go out together, unless some of them are needed" {
+  others = List.filled_by(40, at => "N{at}").join(", ")
+  election = election_of(1, "A, B, {others}; A > N1; B > N2")
+  expect follow(election).ties.size == 2
+  expect chances(election)[..4] == ["1/2", "1/2", "0", "0"]
+
+  expect chances(election_of(2, "A, B, C, D; A; B")) == ["1", "1", "0", "0"]
+  expect chances(election_of(2, "A, B, C, D; 3: A")) == ["1", "1/3", "1/3", "1/3"]
+}
+
+// Returns sixty ballots that crowd toward the first of eight candidates.
+fn sixty_ballots(seed: u64) -> Election {
+  var rng = random.new(seed), ballots = List<Ballot>()
+  for _ in 0..20 {
+    var ranking = Ranking()
+    for _ in 0..=rng.below(5) { ranking.push_unique(rng.below(1 + rng.below(8))) }
+    ballots.push(Ballot { ranking, copies: 3 })
+  }
+
+  Election { names: List.filled_by(8, at => "C{at}"), ballots, seats: 1 + rng.below(6) }
+}
+
+test "elections of sixty ballots agree with the slow count" {
+  var open = 0
+  for seed in 0..250 {
+    election = sixty_ballots(u64(seed))
+    odds = odds_of(election)
+    expect odds == model_odds(model.histories(election))
+    if odds.size > 1 { open += 1 }
+  }
+
+  expect open >= 10  // The lots have to matter often enough for this to be a test of them.
 }
 
 test "the odds are those of following every draw one by one" (sketch: Sketch) {
@@ -105,11 +139,16 @@ test "each kind of tie" {
 // Returns the ties that a history passes through, each with the lots that were lost before it.
 fn Draws.route(self, history: History) -> List<(TieId, List<Candidate>)> {
   var stop = copy @first, route = List<(TieId, List<Candidate>)>()
-  for at, loser in history.losers {
+  var at = 0
+  while history.losers.get(at) is some(loser) {
     :tie(id) = stop else panic("the model has a tie here")
     route.push((id, history.losers[..at]))
     branch = @ties[id].branches.first_where(each => each.loser == loser) else panic("not tied")
     stop = branch.next
+
+    // The model draws among the doomed one by one, until one is left.
+    doomed = @ties[id].count.doomed()
+    at += if doomed.is_empty() { 1 } else { doomed.size - 1 }
   }
 
   expect stop == :board(history.board)

@@ -1,7 +1,7 @@
 // Writes up the draws for the members.
 import unicode
 import ./count { Count, Standing }
-import ./draws { Branch, Draws, Odds, Stop, Tie, TieId, Verdict }
+import ./draws { Draws, Odds, Stop, Tie, TieId, Verdict }
 import ./election { Board, Candidate, Election }
 import ./fraction { Fraction }
 
@@ -131,9 +131,10 @@ fn Report.stakes(self, tie: Tie) -> Text {
   indented_table(rows, [])
 }
 
-fn Report.sequels(self, branches: [Branch]) -> Text {
-  outcomes = Set.of(branches.map(branch => @outcome(branch.next)))
-  "  Then: {outcomes.keys().join(" or ")}\n"
+fn Report.sequels(self, tie: Tie) -> Text {
+  outcomes = Set.of(tie.branches.map(branch => @outcome(branch.next)))
+  note = if tie.count.doomed().is_empty() { "" } else { "  All of them go out, in any order.\n" }
+  "{note}  Then: {outcomes.keys().join(" or ")}\n"
 }
 
 table introduction(verdict: Verdict) -> (Str, Str) {
@@ -153,7 +154,7 @@ fn Report.ties(self, verdict: Verdict) -> Text {
 
     tie = @draws.ties[id]
     text += "\n" + @situation(id)
-    text += if verdict == :decisive { @stakes(tie) } else { @sequels(tie.branches) }
+    text += if verdict == :decisive { @stakes(tie) } else { @sequels(tie) }
   }
 
   text

@@ -46,3 +46,14 @@ test "a report with no ties says so" {
   expect write(election_of(1, "A, B; 2: A; B"))
     .ends_with("\nDraws to witness: none\n\nNeutral ties: none\n\nHarmless ties: none\n")
 }
+
+test "a tie among candidates with no votes is listed once" {
+  expect write(election_of(1, "A, B, C, D, E, F; 2: A; B; C")).contains("""
+    Tie 1: D, E, F, with 0 votes each
+      Chance that it comes up: 1 (100%)
+      All of them go out, in any order.
+      Then: board 1
+
+    Tie 2: B, C, with 1 vote each
+    """)
+}
