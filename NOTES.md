@@ -20,4 +20,4 @@ SPEC.md only sketches the association's rules. Each answer below can change who 
 ## Other rules
 - The count ends as soon as the seats are full, or the candidates who remain are just enough to fill them.
 - A blank ballot can't be entered, so it doesn't count toward the quota.
-- Candidates with no votes who must all go out are reported as one tie, and not as one for each lot among them.
+- Candidates with no votes who must all go out are reported as one tie, and not as one for each lot among them. `--lost` takes no name for it.

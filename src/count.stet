@@ -27,6 +27,12 @@ pub type Tally {
   pub readonly scale: Nat,
 }
 
+pub fn Tally.total_held(self) -> Nat {
+  var total = Nat.zero()
+  for votes in @held { total = total.add(votes) }
+  total
+}
+
 // What the rules say has to happen next.
 pub type Step =
   | elect(Candidate)

@@ -28,8 +28,10 @@ pub type Verdict =
 
 type Explorer { ties: List<Tie> = [], seen: Map<Frozen<Count>, TieId> = Map() }
 
-pub fn follow(election: Election) -> Draws {
-  var count = Count.start(election), explorer = Explorer {}
+pub fn follow(election: Election) -> Draws { follow_from(Count.start(election)) }
+
+pub fn follow_from(take count: Count) -> Draws {
+  var explorer = Explorer {}
   count.advance()
   first = explorer.visit(Frozen.of(count))
   Draws { ties: take explorer.ties, first }

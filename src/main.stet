@@ -1,22 +1,28 @@
-// tiefall BALLOTS --seats N
+// tiefall BALLOTS --seats N [--rounds [--lost NAME]...]
 import cli
 import io
 import system
 import ./ballot_file
 import ./election { Positive }
 import ./report
+import ./sheet
 
 // Follows every drawing of lots through a ranked-ballot election.
 data Options {
   ballots: cli.FileOrDash,  // the file of ballots, or - for standard input
   seats: Positive,          // how many seats to fill
-}
+  rounds: Bool,             // show one count round by round, up to its next tie
+  lost: List<Text>,         // with --rounds, who lost each lot so far, in order
+} where rounds or lost.is_empty(), "--lost needs --rounds"
 
-Options is cli.Cli { ballots as "BALLOTS", seats as "-s --seats N" }
+Options is cli.Cli {
+  ballots as "BALLOTS", seats as "-s --seats N", lost as "--lost NAME"
+}
 
 fn run(options: Options) -> Text {
   file = io.reader_or_stdin(options.ballots.path()).read_all()
-  report.write(ballot_file.parse(file, options.seats))
+  election = ballot_file.parse(file, options.seats)
+  if options.rounds { sheet.write(election, options.lost) } else { report.write(election) }
 }
 
 fn report_error(exit_code: u8, message: Str) -> u8 {
@@ -28,6 +34,7 @@ fn main() -> u8 {
   output = run(options) catch e {
     return match e {
       ballot_file.Problem(problem) => report_error(1, problem.message())
+      sheet.WrongLoser(wrong) => report_error(2, wrong.message())
       io.Error(reason) => report_error(2, "{reason}")
     }
   }

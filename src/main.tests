@@ -26,6 +26,17 @@ test "the example of sixty ballots, in either order" with scenarios {
   })
 }
 
+test "--rounds follows the lots that --lost names" with scenarios {
+  with_tool(() => {
+    expect run_command("three -s 1 --rounds --lost ada").stdout.ends_with("The board: Bo\n")
+    expect run_command("three -s 1 --lost Ada").exit_code == 2
+    expect run_command("three -s 1 --rounds --lost Dee") == CommandResult {
+      exit_code: 2,
+      stderr: "tiefall: \"Dee\" isn't in the tie between Ada, Bo, Cy\n",
+    }
+  })
+}
+
 test "a mistake in the ballots exits with 1, and prints no result" with scenarios {
   with_tool(() => {
     expect run_command("- -s 1", input: "{three_way}Dee\n")

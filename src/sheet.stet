@@ -1,0 +1,98 @@
+// Writes out one count round by round, given who has lost the lots so far.
+import ./ballot_file
+import ./count { Count }
+import ./draws
+import ./election { Candidate, Election }
+import ./fraction { Fraction }
+import ./report
+
+// A name was given as the loser of a lot that it couldn't have lost.
+pub type WrongLoser = not_tied(name: Text, tied: Text) | no_lot_left(name: Text)
+
+pub fn WrongLoser.message(self) -> Text {
+  match self {
+    :not_tied(name, tied) => "\"{name}\" isn't in the tie between {tied}"
+    :no_lot_left(name) => "the count ends with no lot for \"{name}\" to lose"
+  }
+}
+
+fn standings(election: Election, count: Count) -> Text {
+  tally = count.tally()
+  var rows = List<List<Text>>()
+  for candidate, standing in count.standings {
+    votes = Fraction(tally.held[candidate], tally.scale)
+    match standing {
+      :hopeful => rows.push([election.names[candidate], "{votes}"])
+      :elected => rows.push([election.names[candidate], "{votes}", "elected"])
+      :eliminated => {}
+    }
+  }
+
+  report.indented_table(rows, [])
+}
+
+fn balance(count: Count) -> Text {
+  tally = count.tally()
+  held = Fraction(tally.total_held(), tally.scale)
+  transferred = Fraction(tally.transferred, tally.scale)
+  exhausted = Fraction(tally.exhausted, tally.scale)
+  "  {held} held + {transferred} transferred + {exhausted} exhausted = {count.cast}\n"
+}
+
+fn find_loser(election: Election, tied: [Candidate], name: Str) -> Candidate {
+  if ballot_file.find_candidate(election.names, name) is some(loser) and tied.has(loser) {
+    return loser
+  }
+
+  fail WrongLoser.not_tied(name, election.names_of(tied))
+}
+
+fn advice(count: Count) -> Text {
+  followed = draws.follow_from(count)
+  :tie(id) = followed.first else panic("the count is at a tie")
+  match followed.verdict(id) {
+    :decisive => "A lot is needed. It changes the odds, so members should witness it."
+    :neutral => "A lot is needed. It changes no odds, though a later draw still decides the board."
+    :harmless => "A lot is needed. It's harmless: the board is the same however it falls."
+  }
+}
+
+// Stops at the board, or at the first tie that `losers` doesn't settle.
+pub fn write(election: Election, losers: [Text]) -> Text {
+  var count = Count.start(election), round = 1, lots_drawn = 0
+  var text = "{report.heading(election)}\nRound 1\n{standings(election, count)}"
+  loop {
+    match count.next_step() {
+      :elect(winner) => {
+        text += "  {election.names[winner]} has a quota, and is elected.\n"
+        count.elect(winner)
+      }
+      :eliminate(loser) => {
+        text += "  {election.names[loser]} is last, and is out.\n"
+        count.eliminate(loser)
+      }
+      :draw(tied) if not count.doomed().is_empty() => {
+        text += "  {election.names_of(tied)} have no votes, and all go out in any order.\n"
+        count.lose_lot(tied[0])
+      }
+      :draw(tied) => {
+        text += "  Tied for last: {election.names_of(tied)}.\n"
+        name = losers.get(lots_drawn) else return "{text}{balance(count)}\n{advice(count)}\n"
+        loser = find_loser(election, tied, name)
+        text += "  {election.names[loser]} loses the lot, and is out.\n"
+        count.lose_lot(loser)
+        lots_drawn += 1
+      }
+      :transfer => {
+        text += balance(count)
+        count.transfer()
+        round += 1
+        text += "\nRound {round}\n{standings(election, count)}"
+      }
+      :finish(board) => {
+        if losers.get(lots_drawn) is some(name) { fail WrongLoser.no_lot_left(name) }
+        return "{text}{balance(count)}\nThe board: {election.names_of(board)}\n"
+      }
+    }
+  }
+}
