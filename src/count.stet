@@ -8,16 +8,28 @@ pub type Standing = hopeful | elected | eliminated
 // candidate of the ranking, and are exhausted if it's empty.
 data Pile { ranking: Ranking, votes: Nat }
 
+spec fn worth(piles: [Pile]) -> Int { piles.sum(pile => pile.votes.value()) }
+
+spec fn worth_with(piles: [Pile], candidate: Candidate) -> Int {
+  piles.sum(pile => if pile.is_with(candidate) { pile.votes.value() } else { 0 })
+}
+
+spec fn winners(standings: [Standing]) -> Int { standings.count(each => each == :elected) }
+
 // A count in progress. It keeps nothing of how it got here, so two routes to the same situation
 // give equal values.
 pub type Count {
-  pub readonly cast: Int,
+  pub readonly cast: Int where it >= 0,
   pub readonly seats: Positive,
   pub readonly standings: List<Standing>,
   piles: List<Pile>,      // A winner keeps a quota, which is in no pile.
   scale: Nat,             // Votes are whole numbers of a unit, and this many units make one vote.
   is_transfer_due: Bool,  // Some rankings may still name a candidate who is no longer hopeful.
 }
+  claim @scale.value() > 0
+  // No vote is lost or invented.
+  claim worth(@piles) + winners(@standings) * droop_quota(@cast, @seats) * @scale.value()
+    == @cast * @scale.value()
 
 // Where the votes are. `scale` units make one vote.
 pub type Tally {
@@ -28,6 +40,8 @@ pub type Tally {
 }
 
 pub fn Tally.total_held(self) -> Nat {
+  claim result.value() == @held.sum(votes => votes.value())
+
   var total = Nat.zero()
   for votes in @held { total = total.add(votes) }
   total
@@ -42,6 +56,8 @@ pub type Step =
   | finish(Board)
 
 pub fn Count.start(election: Election) -> Count {
+  claim result.cast == election.ballots.sum(ballot => ballot.copies)
+
   Count {
     cast: election.ballots_cast(),
     seats: election.seats,
@@ -58,9 +74,14 @@ fn new_pile(ballot: Ballot) -> Pile {
 
 // Returns one pile for each ranking that's worth anything, in a fixed order.
 fn merged(take piles: List<Pile>) -> List<Pile> {
+  claim worth(result) == worth(old piles)
+
   piles.sort_by(pile => pile.ranking[..])
   var distinct = List<Pile>()
-  for pile in take piles {
+  spec sorted = piles
+  for at, pile in take piles {
+    invariant worth(distinct) == worth(sorted[..at])
+
     if pile.votes.is_zero() { continue }
 
     last = distinct.size - 1
@@ -74,7 +95,10 @@ fn merged(take piles: List<Pile>) -> List<Pile> {
   distinct
 }
 
-// The Droop quota.
+spec fn droop_quota(cast: Int, seats: Int) -> Int {
+  if seats > 0 { cast / (seats + 1) + 1 } else { 0 }
+}
+
 pub fn Count.quota(self) -> Int { @cast / (@seats + 1) + 1 }
 
 fn Count.quota_units(self) -> Nat { Nat.from_u64(u64(@quota())).mul(@scale) }
@@ -88,11 +112,37 @@ pub fn Count.candidates(self, standing: Standing) -> List<Candidate> {
   found
 }
 
+// Gives each winner a quota, and everyone else nothing.
+fn kept_votes(standings: [Standing], quota: Nat) -> List<Nat> {
+  claim result.size == standings.size
+  claim result.sum(votes => votes.value()) == winners(standings) * quota.value()
+
+  var kept = List<Nat>()
+  for at, standing in standings {
+    invariant kept.size == at
+    invariant kept.sum(votes => votes.value()) == winners(standings[..at]) * quota.value()
+
+    kept.push(if standing == :elected { quota } else { Nat.zero() })
+  }
+
+  kept
+}
+
 pub fn Count.tally(self) -> Tally {
+  // Held, transferred and exhausted votes add up exactly to the ballots cast.
+  claim result.held.sum(votes => votes.value())
+      + result.transferred.value()
+      + result.exhausted.value()
+    == @cast * result.scale.value()
+  claim result.scale.value() > 0
+
   quota = @quota_units()
-  var held = @standings.map(standing => if standing == :elected { copy quota } else { Nat.zero() })
+  var held = kept_votes(@standings, quota)
   var transferred = Nat.zero(), exhausted = Nat.zero()
-  for pile in @piles {
+  for at, pile in @piles {
+    invariant held.sum(votes => votes.value()) + transferred.value() + exhausted.value()
+      == winners(@standings) * quota.value() + worth(@piles[..at])
+
     match pile.ranking.first() {
       none => exhausted = exhausted.add(pile.votes)
       some(holder) if @standings[holder] == :hopeful => held[holder] = held[holder].add(pile.votes)
@@ -145,22 +195,47 @@ pub fn Count.next_step(self) -> Step {
 
 fn Pile.is_with(self, candidate: Candidate) -> Bool { @ranking.first() == candidate }
 
+fn votes_with(piles: [Pile], candidate: Candidate) -> Nat {
+  claim result.value() == worth_with(piles, candidate)
+
+  var total = Nat.zero()
+  for at, pile in piles {
+    invariant total.value() == worth_with(piles[..at], candidate)
+
+    if pile.is_with(candidate) { total = total.add(pile.votes) }
+  }
+
+  total
+}
+
+// Multiplies the candidate's piles by `theirs`, and the rest by `others`.
+fn multiplied(piles: [Pile], candidate: Candidate, theirs: Nat, others: Nat) -> List<Pile> {
+  claim worth(result)
+    == worth(piles) * others.value()
+      - worth_with(piles, candidate) * (others.value() - theirs.value())
+
+  var products = List<Pile>()
+  for at, pile in piles {
+    invariant worth(products)
+      == worth(piles[..at]) * others.value()
+        - worth_with(piles[..at], candidate) * (others.value() - theirs.value())
+
+    factor = if pile.is_with(candidate) { theirs } else { others }
+    products.push(Pile { ranking: pile.ranking, votes: pile.votes.mul(factor) })
+  }
+
+  products
+}
+
 // The winner keeps a quota, and each of their piles shrinks to its share of the surplus.
 pub fn Count.elect(edit self, winner: Candidate) {
   require @standings[winner] == :hopeful
 
-  var total = Nat.zero()
-  for pile in @piles {
-    if pile.is_with(winner) { total = total.add(pile.votes) }
-  }
-
+  total = votes_with(@piles, winner)
   surplus = total.checked_sub(@quota_units()) else panic("a winner has a quota")
 
   // To multiply some piles by surplus / total without rounding, split each unit into `total` parts.
-  for edit pile in @piles {
-    pile.votes = pile.votes.mul(if pile.is_with(winner) { surplus } else { total })
-  }
-
+  @piles = multiplied(@piles, winner, theirs: surplus, others: total)
   @scale = @scale.mul(total)
   @standings[winner] = :elected
   @is_transfer_due = true
@@ -215,11 +290,30 @@ fn Count.use_largest_unit(edit self) {
     common = common.gcd(pile.votes)
   }
 
-  for edit pile in @piles { pile.votes = divide_exactly(pile.votes, common) }
+  spec left = @cast - winners(@standings) * droop_quota(@cast, @seats)
+  prove worth(@piles) == left * @scale.value()
+  @piles = divided(@piles, common)
   @scale = divide_exactly(@scale, common)
+  prove worth(@piles) * common.value() == left * @scale.value() * common.value()
+  prove worth(@piles) == left * @scale.value()
+}
+
+fn divided(piles: [Pile], divisor: Nat) -> List<Pile> {
+  claim worth(result) * divisor.value() == worth(piles)
+
+  var quotients = List<Pile>()
+  for at, pile in piles {
+    invariant worth(quotients) * divisor.value() == worth(piles[..at])
+
+    quotients.push(Pile { ranking: pile.ranking, votes: divide_exactly(pile.votes, divisor) })
+  }
+
+  quotients
 }
 
 fn divide_exactly(number: Nat, divisor: Nat) -> Nat {
+  claim result.value() * divisor.value() == number.value()
+
   division = number.div_rem(divisor) else panic("a common divisor isn't zero")
   if not division.remainder.is_zero() { panic("a common divisor leaves no remainder") }
   division.quotient
