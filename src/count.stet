@@ -104,6 +104,11 @@ pub fn Count.quota(self) -> Int { @cast / (@seats + 1) + 1 }
 fn Count.quota_units(self) -> Nat { Nat.from_u64(u64(@quota())).mul(@scale) }
 
 pub fn Count.candidates(self, standing: Standing) -> List<Candidate> {
+  claim every candidate in result { @standings.get(candidate) == standing }
+  claim every candidate, each in @standings {
+    if each == standing { result.has(candidate) }
+  }
+
   var found = List<Candidate>()
   for candidate, each in @standings {
     if each == standing { found.push(candidate) }
@@ -116,10 +121,17 @@ pub fn Count.candidates(self, standing: Standing) -> List<Candidate> {
 fn kept_votes(standings: [Standing], quota: Nat) -> List<Nat> {
   claim result.size == standings.size
   claim result.sum(votes => votes.value()) == winners(standings) * quota.value()
+  claim every at, standing in standings {
+    if standing != :elected { result[at].value() == 0 }
+  }
 
   var kept = List<Nat>()
   for at, standing in standings {
     invariant kept.size == at
+    invariant every done in 0..at {
+      if standings[done] != :elected { kept[done].value() == 0 }
+    }
+
     invariant kept.sum(votes => votes.value()) == winners(standings[..at]) * quota.value()
 
     kept.push(if standing == :elected { quota } else { Nat.zero() })
@@ -135,6 +147,12 @@ pub fn Count.tally(self) -> Tally {
       + result.exhausted.value()
     == @cast * result.scale.value()
   claim result.scale.value() > 0
+  claim result.held.size == @standings.size
+  claim every candidate, standing in @standings {
+    if standing == :hopeful {
+      result.held[candidate].value() == worth_with(@piles, candidate)
+    }
+  }
 
   quota = @quota_units()
   var held = kept_votes(@standings, quota)
@@ -142,6 +160,12 @@ pub fn Count.tally(self) -> Tally {
   for at, pile in @piles {
     invariant held.sum(votes => votes.value()) + transferred.value() + exhausted.value()
       == winners(@standings) * quota.value() + worth(@piles[..at])
+    invariant held.size == @standings.size
+    invariant every candidate, standing in @standings {
+      if standing == :hopeful {
+        held[candidate].value() == worth_with(@piles[..at], candidate)
+      }
+    }
 
     match pile.ranking.first() {
       none => exhausted = exhausted.add(pile.votes)
@@ -153,8 +177,22 @@ pub fn Count.tally(self) -> Tally {
   Tally { held, transferred, exhausted, scale: @scale }
 }
 
+// The board has a different candidate in each seat. It has all the winners, and none of the losers.
+spec fn Count.is_full_board(self, board: [Candidate]) -> Bool {
+  board.size == @seats
+    and (every at in 1..board.size { board[at - 1] < board[at] })
+    and (every member in board {
+      member < @standings.size and @standings[member] != :eliminated
+    })
+    and (every candidate, standing in @standings {
+      if standing == :elected { board.has(candidate) }
+    })
+}
+
 // Returns the board, once the seats are full or there's nobody left to spare.
 fn Count.board(self) -> Board? {
+  claim if result is some(board) { @is_full_board(board) }
+
   is_full = @standings.count(standing => standing == :elected) == @seats
   var board = Board()
   for candidate, standing in @standings {
@@ -166,6 +204,15 @@ fn Count.board(self) -> Board? {
 
 // Returns those of the hopefuls who hold the fewest votes.
 fn last_placed(hopefuls: [Candidate], held: [Nat]) -> List<Candidate> {
+  require every candidate in hopefuls { candidate < held.size }
+  claim every one in result {
+    hopefuls.has(one) and every other in hopefuls { held[one].value() <= held[other].value() }
+  }
+
+  claim every one in hopefuls {
+    result.has(one) or (result.size > 0 and held[result[0]].value() < held[one].value())
+  }
+
   var last = List<Candidate>()
   for candidate in hopefuls {
     order = if last.is_empty() { 0 } else { held[candidate].compare(held[last[0]]) }
@@ -176,7 +223,33 @@ fn last_placed(hopefuls: [Candidate], held: [Nat]) -> List<Candidate> {
   last
 }
 
+spec fn Count.has_quota(self, candidate: Candidate) -> Bool {
+  @standings.get(candidate) == :hopeful
+    and worth_with(@piles, candidate) >= droop_quota(@cast, @seats) * @scale.value()
+}
+
+spec fn Count.is_last(self, candidate: Candidate) -> Bool {
+  @standings.get(candidate) == :hopeful and every other, standing in @standings {
+    if standing == :hopeful { worth_with(@piles, candidate) <= worth_with(@piles, other) }
+  }
+}
+
+// Nobody has a quota, and these are exactly the hopefuls with the fewest votes.
+spec fn Count.may_go_out(self, losers: [Candidate]) -> Bool {
+  (every loser in losers { @is_last(loser) }) and every candidate, _ in @standings {
+    not @has_quota(candidate) and (losers.has(candidate) or not @is_last(candidate))
+  }
+}
+
 pub fn Count.next_step(self) -> Step {
+  claim match result {
+    :elect(winner) => @has_quota(winner)
+    :transfer => @is_transfer_due
+    :eliminate(loser) => not @is_transfer_due and @may_go_out([loser])
+    :draw(tied) => not @is_transfer_due and @may_go_out(tied)
+    :finish(board) => @is_full_board(board)
+  }
+
   if @board() is some(board) { return :finish(board) }
 
   // Everyone with a quota is elected before any votes move, so no surplus has to go first.
