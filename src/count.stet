@@ -55,14 +55,21 @@ pub type Step =
   | draw(tied: List<Candidate>)
   | finish(Board)
 
+// The ballots are sorted before anything else looks at them, so their order can't matter.
 pub fn Count.start(election: Election) -> Count {
   claim result.cast == election.ballots.sum(ballot => ballot.copies)
 
+  first_count(election.sorted_ballots(), election.names.size, election.seats)
+}
+
+fn first_count(ballots: [Ballot], candidates: Size, seats: Positive) -> Count {
+  claim result.cast == ballots.sum(ballot => ballot.copies)
+
   Count {
-    cast: election.ballots_cast(),
-    seats: election.seats,
-    standings: List.filled(election.names.size, Standing.hopeful),
-    piles: merged(election.ballots.map(ballot => new_pile(ballot))),
+    cast: ballots.sum(ballot => ballot.copies),
+    seats,
+    standings: List.filled(candidates, Standing.hopeful),
+    piles: merged(ballots.map(ballot => new_pile(ballot))),
     scale: Nat.from_u64(1),
     is_transfer_due: false,
   }

@@ -1,6 +1,6 @@
 // Follows every drawing of lots, and visits each situation only once.
 import ./count { Count }
-import ./election { Board, Candidate, Election }
+import ./election { Board, Candidate, Election, sorting_forgets_order }
 import ./fraction { Fraction }
 
 // A position in the list of ties.
@@ -29,6 +29,14 @@ pub type Verdict =
 type Explorer { ties: List<Tie> = [], seen: Map<Frozen<Count>, TieId> = Map() }
 
 pub fn follow(election: Election) -> Draws { follow_from(Count.start(election)) }
+
+// Reordering the ballots changes no tie and no board's odds, and so nobody's chance.
+pub proof fn ballot_order_is_ignored(a: Election, b: Election) {
+  require a.names == b.names, a.seats == b.seats, is_permutation(a.ballots, b.ballots)
+  claim if follow(a) returns one and follow(b) returns other { identical(one, other) }
+
+  sorting_forgets_order(a, b)
+}
 
 pub fn follow_from(take count: Count) -> Draws {
   var explorer = Explorer {}

@@ -14,10 +14,31 @@ pub type Positive = Int where it >= 1, "has to be at least 1"
 // One ranking, and the number of members who handed it in.
 pub data Ballot { ranking: Ranking, copies: Positive }
 
+fn Ballot.precedes(self, other: Ballot) -> Bool {
+  if @ranking == other.ranking { @copies < other.copies } else { @ranking < other.ranking }
+}
+
 pub data Election { names: List<Text>, ballots: List<Ballot>, seats: Positive }
   where seats <= names.size
+    and ballots.all(ballot => ballot.ranking.all(candidate => candidate < names.size))
 
 pub fn Election.ballots_cast(self) -> Int { @ballots.sum(ballot => ballot.copies) }
+
+pub fn Election.sorted_ballots(self) -> List<Ballot> {
+  claim is_permutation(result, @ballots)
+  claim result.sorted((a, b) => a.precedes(b))
+
+  var ballots = copy @ballots
+  ballots.sort_with((a, b) => a.precedes(b))
+  ballots
+}
+
+pub proof fn sorting_forgets_order(a: Election, b: Election) {
+  require is_permutation(a.ballots, b.ballots)
+  claim identical(a.sorted_ballots(), b.sorted_ballots())
+
+  permutation_sorted(a.sorted_ballots(), b.sorted_ballots(), (x, y) => x.precedes(y))
+}
 
 pub fn Election.names_of(self, candidates: [Candidate]) -> Text {
   candidates.map(candidate => @names[candidate]).join(", ")
