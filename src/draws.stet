@@ -17,8 +17,45 @@ pub data Branch { loser: Candidate, next: Stop }
 
 pub data Tie { count: Frozen<Count>, branches: List<Branch>, odds: Odds }
 
+// The stop is where this count really is.
+spec fn stands_for(ties: [Tie], stop: Stop, count: Count) -> Bool {
+  match stop {
+    :board(board) => count.next_step() == :finish(board)
+    :tie(id) => id < ties.size and ties[id].count.value == count
+  }
+}
+
+// The board is among those that are reported as possible from this stop.
+spec fn lists(ties: [Tie], stop: Stop, board: Board) -> Bool {
+  match stop {
+    :board(only) => board == only
+    :tie(id) => id < ties.size and ties[id].odds.has(board)
+  }
+}
+
+// The tie has a branch for each tied candidate, which leads where the count does if they lose. It
+// lists all the boards of its branches.
+spec fn is_followed(ties: [Tie], tie: Tie) -> Bool {
+  tie.count.next_step() is :draw(tied)
+    and tie.branches.size == tied.size
+    and every at, branch in tie.branches {
+      branch.loser == tied[at]
+        and stands_for(ties, branch.next, after_lot(tie.count.value, branch.loser))
+        and covers(tie.odds, ties, branch.next)
+    }
+}
+
+// The odds have every board that the stop lists.
+spec fn covers(odds: Odds, ties: [Tie], stop: Stop) -> Bool {
+  match stop {
+    :board(board) => odds.has(board)
+    :tie(id) => id < ties.size and every board, _ in ties[id].odds { odds.has(board) }
+  }
+}
+
 // A tie comes after all those that it can lead to.
 pub type Draws { pub readonly ties: List<Tie>, pub readonly first: Stop }
+  claim every tie in @ties { is_followed(@ties, tie) }
 
 // How much a tie matters, the most first.
 pub type Verdict =
@@ -27,8 +64,20 @@ pub type Verdict =
   | harmless  // The board is the same whatever happens.
 
 type Explorer { ties: List<Tie> = [], seen: Map<Frozen<Count>, TieId> = Map() }
+  claim every tie in @ties { is_followed(@ties, tie) }
+  claim every count, id in @seen { stands_for(@ties, :tie(id), count.value) }
 
-pub fn follow(election: Election) -> Draws { follow_from(Count.start(election)) }
+fn until_first_stop(election: Election) -> Count {
+  var count = Count.start(election)
+  count.advance()
+  count
+}
+
+pub fn follow(election: Election) -> Draws {
+  claim stands_for(result.ties, result.first, until_first_stop(election))
+
+  follow_from(until_first_stop(election))
+}
 
 // Reordering the ballots changes no tie and no board's odds, and so nobody's chance.
 pub proof fn ballot_order_is_ignored(a: Election, b: Election) {
@@ -38,9 +87,11 @@ pub proof fn ballot_order_is_ignored(a: Election, b: Election) {
   sorting_forgets_order(a, b)
 }
 
+// The count has to be at a draw or at its end.
 pub fn follow_from(take count: Count) -> Draws {
+  claim stands_for(result.ties, result.first, old count)
+
   var explorer = Explorer {}
-  count.advance()
   first = explorer.visit(Frozen.of(count))
   Draws { ties: take explorer.ties, first }
 }
@@ -53,6 +104,10 @@ fn after_lot(count: Count, loser: Candidate) -> Count {
 }
 
 fn Explorer.visit(edit self, count: Frozen<Count>) -> Stop {
+  claim stands_for(@ties, result, count.value)
+  claim @ties.size >= (old @ties).size
+  claim every id, tie in old @ties { identical(@ties[id], tie) }
+
   if @seen.get(count) is some(id) { return :tie(id) }
 
   tied = match count.next_step() {
@@ -62,7 +117,15 @@ fn Explorer.visit(edit self, count: Frozen<Count>) -> Stop {
   }
 
   var branches = List<Branch>()
-  for loser in tied {
+  for at, loser in tied {
+    invariant @ties.size >= (old @ties).size
+    invariant every id, tie in old @ties { identical(@ties[id], tie) }
+    invariant branches.size == at
+    invariant every done, branch in branches {
+      branch.loser == tied[done]
+        and stands_for(@ties, branch.next, after_lot(count.value, branch.loser))
+    }
+
     branches.push(Branch { loser, next: @visit(Frozen.of(after_lot(count.value, loser))) })
   }
 
@@ -82,6 +145,8 @@ fn odds_at(ties: [Tie], stop: Stop) -> Odds {
 
 // The lot is fair, so each branch has the same weight.
 fn average_odds(ties: [Tie], branches: [Branch]) -> Odds {
+  claim every branch in branches { covers(result, ties, branch.next) }
+
   var odds = Odds()
   for branch in branches {
     for board, chance in odds_at(ties, branch.next) {
@@ -122,4 +187,58 @@ pub fn Draws.tie_chances(self) -> List<Fraction> {
   }
 
   chances
+}
+
+// The count ends in this board if these candidates lose its lots, in this order.
+spec fn ends_in(count: Count, losers: [Candidate], board: Board) -> Bool {
+  decreases losers.size
+
+  count.next_step() returns _ and match count.next_step() {
+    :finish(found) => losers.size == 0 and found == board
+    :draw(tied) => losers.size > 0
+      and tied.has(losers[0])
+      and after_lot(count, losers[0]) returns _
+      and ends_in(after_lot(count, losers[0]), losers[1..], board)
+    :elect(_) | :transfer | :eliminate(_) => false
+  }
+}
+
+// However the lots fall, the board is one that was listed.
+pub proof fn no_board_is_missed(
+  draws: Draws,
+  stop: Stop,
+  count: Count,
+  losers: [Candidate],
+  board: Board,
+) {
+  require stands_for(draws.ties, stop, count), ends_in(count, losers, board)
+  decreases losers.size
+  claim lists(draws.ties, stop, board)
+
+  if stop is :tie(id) {
+    tie = draws.ties[id]
+    prove is_followed(draws.ties, tie)
+    if count.next_step() is :draw(tied) and tied.find(losers[0]) is some(at) {
+      no_board_is_missed(
+        draws,
+        tie.branches[at].next,
+        after_lot(count, losers[0]),
+        losers[1..],
+        board,
+      )
+    }
+  }
+}
+
+pub spec data Ending { losers: List<Candidate>, board: Board }
+
+// Any two ways of settling a harmless tie, and the ties after it, end in the same board.
+pub proof fn harmless_means_one_board(draws: Draws, id: TieId, one: Ending, other: Ending) {
+  require id < draws.ties.size, draws.verdict(id) == :harmless
+  require ends_in(draws.ties[id].count.value, one.losers, one.board)
+  require ends_in(draws.ties[id].count.value, other.losers, other.board)
+  claim one.board == other.board
+
+  no_board_is_missed(draws, :tie(id), draws.ties[id].count.value, one.losers, one.board)
+  no_board_is_missed(draws, :tie(id), draws.ties[id].count.value, other.losers, other.board)
 }
