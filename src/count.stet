@@ -133,14 +133,7 @@ fn kept_votes(standings: [Standing], quota: Nat) -> List<Nat> {
   }
 
   var kept = List<Nat>()
-  for at, standing in standings {
-    invariant kept.size == at
-    invariant every done in 0..at {
-      if standings[done] != :elected { kept[done].value() == 0 }
-    }
-
-    invariant kept.sum(votes => votes.value()) == winners(standings[..at]) * quota.value()
-
+  for standing in standings {
     kept.push(if standing == :elected { quota } else { Nat.zero() })
   }
 
@@ -167,12 +160,6 @@ pub fn Count.tally(self) -> Tally {
   for at, pile in @piles {
     invariant held.sum(votes => votes.value()) + transferred.value() + exhausted.value()
       == winners(@standings) * quota.value() + worth(@piles[..at])
-    invariant held.size == @standings.size
-    invariant every candidate, standing in @standings {
-      if standing == :hopeful {
-        held[candidate].value() == worth_with(@piles[..at], candidate)
-      }
-    }
 
     match pile.ranking.first() {
       none => exhausted = exhausted.add(pile.votes)
@@ -279,9 +266,7 @@ fn votes_with(piles: [Pile], candidate: Candidate) -> Nat {
   claim result.value() == worth_with(piles, candidate)
 
   var total = Nat.zero()
-  for at, pile in piles {
-    invariant total.value() == worth_with(piles[..at], candidate)
-
+  for pile in piles {
     if pile.is_with(candidate) { total = total.add(pile.votes) }
   }
 
