@@ -1,0 +1,30 @@
+#!/bin/sh
+# Runs hard elections of sixty ballots, and a long file, through the built program.
+set -e
+
+# Prints the line that declares candidates C1 to Cn.
+candidates() {
+  echo "candidates: $(seq -f 'C%g' -s ', ' "$1")"
+}
+
+# All twelve candidates tie in every round, so each set of five is equally likely.
+{ candidates 12; seq -f '5: C%g' 12; } > all_tied
+"$PROGRAM" all_tied --seats 5 > out
+test "$(grep -c '^  C[0-9]* *5/12 ' out)" = 12
+test "$(grep -c '^  Board [0-9]* *1/792 ' out)" = 792
+grep -qx 'Draws to witness: 2,510' out
+
+# Three slates of ten. Most candidates have no votes until their turn comes.
+{
+  candidates 30
+  for first in 1 11 21; do echo "20: $(seq -f 'C%g' -s ' > ' "$first" $((first + 9)))"; done
+} > slates
+"$PROGRAM" slates --seats 8 > out
+test "$(grep -c '^  C[123]\?3 *2/3 ' out)" = 3
+"$PROGRAM" slates --seats 8 --rounds > out
+grep -q 'members should witness it' out
+
+{ candidates 3; yes 'C1 > C2' | head -n 60000; yes 'C3' | head -n 30000; } > long
+"$PROGRAM" long --seats 2 > out
+grep -q '^90,000 ballots' out
+grep -qx '  Board 1  1  100%  C1, C3' out
