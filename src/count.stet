@@ -30,6 +30,7 @@ pub type Count {
   // No vote is lost or invented.
   claim worth(@piles) + winners(@standings) * droop_quota(@cast, @seats) * @scale.value()
     == @cast * @scale.value()
+  claim every method { @cast == old @cast and @seats == old @seats }
 
 // Where the votes are. `scale` units make one vote.
 pub type Tally {
