@@ -136,6 +136,13 @@ test "each kind of tie" {
   expect first_verdict(1, "A, B, C, D; A; B; 3: C; 3: D") == :neutral
 }
 
+test "a tie is decisive if it changes the odds, even of the same two boards" {
+  // B or D wins either way, but B's chance is 1/4 if A goes out, and 1/2 if C does.
+  lines = "A, B, C, D; A > C; 2: B; C > B; 3: D"
+  expect first_verdict(1, lines) == :decisive
+  expect chances(election_of(1, lines)) == ["0", "3/8", "0", "5/8"]
+}
+
 // Returns the ties that a history passes through, each with the lots that were lost before it.
 fn Draws.route(self, history: History) -> List<(TieId, List<Candidate>)> {
   var stop = copy @first, route = List<(TieId, List<Candidate>)>()
