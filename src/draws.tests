@@ -1,6 +1,6 @@
 import random
 import ./election { Ballot, Positive, Ranking }
-import ./model { History }
+import ./model { History, parts }
 import ./samples { Sketch, election_of }
 
 fn odds_of(election: Election) -> Odds {
@@ -12,9 +12,6 @@ fn chances(election: Election) -> List<Text> {
   odds = odds_of(election)
   List.filled_by(election.names.size, candidate => "{seat_chance(odds, candidate)}")
 }
-
-// Every history of up to eight candidates has a chance that's a whole number of these parts.
-const parts = 7 * 7 * 60.pow(7)
 
 fn as_odds(shares: Map<Board, Int>) -> Odds {
   var odds = Odds()

@@ -1,15 +1,39 @@
 // A slow count, written from the rules. It moves single ballots, merges nothing, and has its own
 // arithmetic.
 import big { Integer }
+import ./draws { Verdict }
 import ./election { Board, Candidate, Election, Ranking }
 
-data Value { top: Integer, bottom: Integer }
+pub data Value { top: Integer, bottom: Integer }
 
-fn whole(n: Int) -> Value {
+fn divide(a: Integer, b: Integer) -> big.Division {
+  a.div_rem_floor(b) else panic("division by zero")
+}
+
+fn gcd(a: Integer, b: Integer) -> Integer {
+  var larger = copy a, smaller = copy b
+  while not smaller.is_zero() {
+    larger = replace(edit smaller, divide(larger, smaller).remainder)
+  }
+
+  larger
+}
+
+pub Value is Shown {
+  fn text(self) -> Text {
+    common = gcd(@top, @bottom)
+    bottom = divide(@bottom, common).quotient
+    division = divide(divide(@top, common).quotient, bottom)
+    if division.remainder.is_zero() { return "{division.quotient}" }
+    "{division.quotient} {division.remainder}/{bottom}".trim_prefix("0 ")
+  }
+}
+
+pub fn whole(n: Int) -> Value {
   Value { top: Integer.from_int(n), bottom: Integer.from_int(1) }
 }
 
-fn Value.plus(self, other: Value) -> Value {
+pub fn Value.plus(self, other: Value) -> Value {
   if @bottom == other.bottom { return Value { top: @top.add(other.top), bottom: @bottom } }
   Value {
     top: @top.mul(other.bottom).add(other.top.mul(@bottom)),
@@ -30,8 +54,37 @@ fn Value.is_below(self, other: Value) -> Bool {
 data Paper { ranking: Ranking, value: Value }
 data Room { papers: List<Paper>, running: List<Candidate>, winners: Board, seats: Int, quota: Int }
 
+pub type Event =
+  | elect(List<Candidate>)
+  | eliminate(Candidate)
+  | draw(tied: List<Candidate>, loser: Candidate)
+  | clear(tied: List<Candidate>)  // a draw among candidates with no votes, when none is needed
+  | finish
+
+// How things stood as a round began, and what it decided.
+pub data Round {
+  losers: List<Candidate>,  // of the lots so far
+  running: List<Candidate>,
+  winners: Board,
+  quota: Int,
+  votes: Map<Candidate, Value>,
+  exhausted: Value,
+  event: Event,
+}
+
 // One way for all the lots to fall: who lost each, and how it ends. Its chance is 1 in `one_in`.
-pub data History { losers: List<Candidate>, one_in: Int, board: Board }
+pub data History { losers: List<Candidate>, one_in: Int, board: Board, rounds: List<Round> }
+
+// The rounds that members are shown, where candidates with no votes go out in a single round.
+pub fn History.shown_rounds(self) -> List<Round> {
+  var shown = List<Round>(), at = 0
+  while @rounds.get(at) is some(round) {
+    shown.push(round)
+    at += if round.event is :clear(tied) { tied.size } else { 1 }
+  }
+
+  shown
+}
 
 pub fn histories(election: Election) -> List<History> {
   var papers = List<Paper>()
@@ -45,14 +98,15 @@ pub fn histories(election: Election) -> List<History> {
   while quota * (election.seats + 1) <= papers.size { quota += 1 }
 
   running = List.filled_by(election.names.size, at => Candidate(at))
-  Room { papers, running, winners: [], seats: election.seats, quota }.histories([], 1)
+  Room { papers, running, winners: [], seats: election.seats, quota }.histories([], 1, [])
 }
 
 fn Room.holder(self, paper: Paper) -> Candidate? {
   paper.ranking.first_where(candidate => @running.has(candidate))
 }
 
-fn Room.votes(self, candidate: Candidate) -> Value {
+// The votes of `none` are those that are exhausted.
+fn Room.votes(self, candidate: Candidate?) -> Value {
   var total = whole(0)
   for paper in @papers {
     if @holder(paper) == candidate { total = total.plus(paper.value) }
@@ -61,13 +115,33 @@ fn Room.votes(self, candidate: Candidate) -> Value {
   total
 }
 
-fn Room.histories(self, losers: List<Candidate>, one_in: Int) -> List<History> {
+fn Room.round(self, losers: List<Candidate>, event: Event) -> Round {
+  Round {
+    losers,
+    running: @running,
+    winners: @winners.sorted(),
+    quota: @quota,
+    votes: Map.of(@running, candidate => (candidate, @votes(candidate))),
+    exhausted: @votes(none),
+    event,
+  }
+}
+
+fn Room.going_out(self, last: List<Candidate>, loser: Candidate) -> Event {
+  if last.size == 1 { return :eliminate(loser) }
+  can_spare_all = @winners.size + @running.size - last.size >= @seats
+  if can_spare_all and @votes(loser).top.is_zero() { :clear(last) } else { :draw(last, loser) }
+}
+
+fn Room.histories(self, losers: List<Candidate>, one_in: Int, past: List<Round>) -> List<History> {
   if @winners.size >= @seats {
-    return [History { losers, one_in, board: @winners.sorted() }]
+    rounds = past + [@round(losers, :finish)]
+    return [History { losers, one_in, board: @winners.sorted(), rounds }]
   }
 
   if @winners.size + @running.size == @seats {
-    return [History { losers, one_in, board: (@winners + @running).sorted() }]
+    rounds = past + [@round(losers, :finish)]
+    return [History { losers, one_in, board: (@winners + @running).sorted(), rounds }]
   }
 
   reached = @running.filter(candidate => not @votes(candidate).is_below(whole(@quota)))
@@ -82,17 +156,48 @@ fn Room.histories(self, losers: List<Candidate>, one_in: Int) -> List<History> {
 
     next.winners.extend(reached)
     next.running.retain(candidate => not reached.has(candidate))
-    return next.histories(losers, one_in)
+    return next.histories(losers, one_in, past + [@round(losers, :elect(reached))])
   }
 
   last = @running.filter(one => @running.all(other => not @votes(other).is_below(@votes(one))))
   var found = List<History>()
   for loser in last {
     next = Room { ..self, running: @running.filter(candidate => candidate != loser) }
-    found.append(
-      next.histories(if last.size > 1 { losers + [loser] } else { losers }, one_in * last.size)
-    )
+    lost = if last.size > 1 { losers + [loser] } else { losers }
+    rounds = past + [@round(losers, @going_out(last, loser))]
+    found.append(next.histories(lost, one_in * last.size, rounds))
   }
 
   found
+}
+
+// Every history of up to eight candidates has a chance that's a whole number of these parts.
+pub const parts = 7 * 7 * 60.pow(7)
+
+pub fn after(all: [History], losers: [Candidate]) -> List<History> {
+  all.filter(history => history.losers.first_items(losers.size) == losers)
+}
+
+// The chance that it happens, given that the count follows one of these histories.
+pub fn chance(given: [History], happens: fn(History) -> Bool) -> Value {
+  top = given.sum(history => if happens(history) { parts / history.one_in } else { 0 })
+  whole(top).times(whole(given.sum(history => parts / history.one_in)).inverse())
+}
+
+// Judges the lot that comes after these have been lost.
+pub fn verdict(all: [History], losers: [Candidate]) -> Verdict {
+  open = after(all, losers)
+  boards = Set.of(open.map(history => history.board))
+  if boards.size == 1 { return :harmless }
+
+  for loser in Set.of(open.map(history => history.losers[losers.size])) {
+    branch = after(open, losers + [loser])
+    for board in boards {
+      // If one board gets less likely, another gets more likely.
+      was = chance(open, history => history.board == board)
+      if was.is_below(chance(branch, history => history.board == board)) { return :decisive }
+    }
+  }
+
+  :neutral
 }

@@ -1,4 +1,5 @@
-import ./samples { election_of }
+import ./model { History, Round, whole }
+import ./samples { Sketch, election_of, hard_cases }
 
 const fractional = "A, B, C; 4: A > B; 2: A > C; A; 2: B; 3: C"
 const tied = "A, B, C, D, E; A > C; B > C; 2: C"
@@ -45,4 +46,100 @@ test "it says whether that lot needs witnesses" {
 test "a loser has to be in the tie" {
   expect write(election_of(1, tied), ["C"]) fails :not_tied("C", "A, B")
   expect write(election_of(1, tied), ["B", "A"]) fails :no_lot_left("A")
+}
+
+fn model_table(election: Election, round: Round) -> Text {
+  var rows = List<List<Text>>()
+  for candidate, name in election.names {
+    if round.winners.has(candidate) { rows.push([name, "{round.quota}", "elected"]) }
+    if round.votes.get(candidate) is some(votes) { rows.push([name, "{votes}"]) }
+  }
+
+  report.indented_table(rows, [])
+}
+
+// Where the votes are once the round has elected or eliminated these candidates.
+fn model_balance(election: Election, round: Round, won: [Candidate], lost: [Candidate]) -> Text {
+  var held = whole((round.winners.size + won.size) * round.quota)
+  var moving = whole(-won.size * round.quota)
+  for candidate, votes in round.votes {
+    edit total = if won.has(candidate) or lost.has(candidate) { moving } else { held }
+    total = total.plus(votes)
+  }
+
+  cast = election.ballots_cast()
+  "  {held} held + {moving} transferred + {round.exhausted} exhausted = {cast}\n"
+}
+
+fn model_decision(election: Election, round: Round) -> Text {
+  names = election.names
+  match round.event {
+    :elect(won) => won.map(winner => "  {names[winner]} has a quota, and is elected.\n").join("")
+      + model_balance(election, round, won, [])
+    :eliminate(loser) =>
+      "  {names[loser]} is last, and is out.\n" + model_balance(election, round, [], [loser])
+    :draw(_, loser) =>
+      "  {names[loser]} loses the lot, and is out.\n" + model_balance(election, round, [], [loser])
+    :clear(last) => "  {election.names_of(last)} have no votes, and all go out in any order.\n"
+      + model_balance(election, round, [], last)
+    :finish => model_balance(election, round, [], [])
+  }
+}
+
+table model_advice(verdict: draws.Verdict) -> Str {
+  :decisive => "It changes the odds, so members should witness it."
+  :neutral  => "It changes no odds, though a later draw still decides the board."
+  :harmless => "It's harmless: the board is the same however it falls."
+}
+
+// Returns what the slow count would print, for each list of names that `--lost` can be given.
+fn model_sheets(election: Election) -> Map<List<Text>, Text> {
+  histories = model.histories(election)
+  var sheets = Map<List<Text>, Text>()
+  for history in histories {
+    var text = report.heading(election), lost = List<Text>()
+    for at, round in history.shown_rounds() {
+      if at > 0 and round.event == :finish { break }
+
+      text += "\nRound {at + 1}\n{model_table(election, round)}"
+      if round.event is :draw(last, loser) {
+        text += "  Tied for last: {election.names_of(last)}.\n"
+        if not sheets.has(lost) {
+          advice = model_advice(model.verdict(histories, round.losers))
+          sheets[lost] =
+            "{text}{model_balance(election, round, [], [])}\nA lot is needed. {advice}\n"
+        }
+
+        lost.push(election.names[loser])
+      }
+
+      text += model_decision(election, round)
+    }
+
+    // Whatever order those with no votes went out in, it has to be the same sheet.
+    text += "\nThe board: {election.names_of(history.board)}\n"
+    expect sheets.get_or_insert(lost, text) == text
+  }
+
+  sheets
+}
+
+fn check_sheets(election: Election) {
+  for lost, sheet in model_sheets(election) { expect write(election, lost) == sheet }
+}
+
+test "every sheet is the slow count's" (sketch: Sketch) { check_sheets(sketch.election()) }
+
+test "every sheet is the slow count's in the hard cases" {
+  for election in hard_cases() { check_sheets(election) }
+}
+
+test "each lot takes the next name" {
+  expect write(election_of(1, "A, B, C; A; B; C"), ["A", "B"]).ends_with("The board: C\n")
+}
+
+test "candidates with no votes draw lots if one of them is needed" {
+  election = election_of(2, "A, B, C, D; 5: A")
+  expect write(election, []).contains("  Tied for last: B, C, D.\n")
+  expect write(election, ["D", "B"]).ends_with("The board: A, C\n")
 }
