@@ -29,9 +29,11 @@ pub Value is Shown {
   }
 }
 
-pub fn whole(n: Int) -> Value {
-  Value { top: Integer.from_int(n), bottom: Integer.from_int(1) }
+pub fn ratio(top: Int, bottom: Int) -> Value {
+  Value { top: Integer.from_int(top), bottom: Integer.from_int(bottom) }
 }
+
+pub fn whole(n: Int) -> Value { ratio(n, 1) }
 
 pub fn Value.plus(self, other: Value) -> Value {
   if @bottom == other.bottom { return Value { top: @top.add(other.top), bottom: @bottom } }
@@ -47,8 +49,19 @@ fn Value.times(self, other: Value) -> Value {
 
 fn Value.inverse(self) -> Value { Value { top: @bottom, bottom: @top } }
 
-fn Value.is_below(self, other: Value) -> Bool {
+pub fn Value.is_below(self, other: Value) -> Bool {
   @top.mul(other.bottom).compare(other.top.mul(@bottom)) < 0
+}
+
+pub fn Value.percent(self) -> Text {
+  if @top.is_zero() { return "0%" }
+  if not @is_below(whole(1)) { return "100%" }
+
+  division = divide(@top.mul_int(1000), @bottom)
+  var tenths = division.quotient.to_int() else panic("a chance is at most 1")
+  if division.remainder.mul_int(2).compare(@bottom) >= 0 { tenths += 1 }
+  if tenths == 0 { return "<0.1%" }
+  if tenths == 1000 { ">99.9%" } else { "{tenths / 10}.{tenths % 10}%" }
 }
 
 data Paper { ranking: Ranking, value: Value }
@@ -181,7 +194,7 @@ pub fn after(all: [History], losers: [Candidate]) -> List<History> {
 // The chance that it happens, given that the count follows one of these histories.
 pub fn chance(given: [History], happens: fn(History) -> Bool) -> Value {
   top = given.sum(history => if happens(history) { parts / history.one_in } else { 0 })
-  whole(top).times(whole(given.sum(history => parts / history.one_in)).inverse())
+  ratio(top, given.sum(history => parts / history.one_in))
 }
 
 // Judges the lot that comes after these have been lost.

@@ -1,4 +1,5 @@
-import ./samples { election_of }
+import ./model { History, Round, Value }
+import ./samples { Sketch, election_of, hard_cases }
 
 test "the likeliest candidates and boards come first" {
   expect write(election_of(1, "Cy, Bo, Ada; Ada > Bo; Bo > Ada; Cy > Ada")).starts_with("""
@@ -56,4 +57,174 @@ test "a tie among candidates with no votes is listed once" {
 
     Tie 2: B, C, with 1 vote each
     """)
+}
+
+test "a draw's table has everyone whose chance differs between any two rows" {
+  expect write(election_of(1, "A, B, C; A; B; C")).contains("""
+    Tie 1: A, B, C, with 1 vote each
+      Chance that it comes up: 1 (100%)
+      If out  Then   A    B    C
+      A       tie 2  0    1/2  1/2
+      B       tie 3  1/2  0    1/2
+      C       tie 4  1/2  1/2  0
+
+    """)
+}
+
+test "a tie can be on a fraction of a vote" {
+  expect write(election_of(2, "A, B, C; 3: A > B; 3: A > C; A; B; C"))
+    .contains("Tie 1: B, C, with 2 2/7 votes each\n")
+}
+
+// What the report should say, by the slow count. Only the ties' numbers come from the real report,
+// since the slow count can't tell which situations are merged.
+type ModelReport {
+  election: Election,
+  histories: List<History>,
+  boards: List<Board>,                      // the likeliest first
+  tie_numbers: Map<List<Candidate>, Int>,   // by who has lost the lots before it
+  tie_rounds: Map<List<Candidate>, Round>,  // likewise
+  tie_parts: Map<Int, Int>,                 // the chance of each number, in the model's parts
+}
+
+fn ModelReport.new(election: Election) -> ModelReport {
+  histories = model.histories(election)
+  var boards = Set.of(histories.map(history => history.board)).keys().sorted()
+  odds = Map.of(boards, board => (board, model.chance(histories, each => each.board == board)))
+  boards.sort_with((a, b) => odds[b].is_below(odds[a]))
+
+  real = Report(election)
+  var tie_numbers = Map<List<Candidate>, Int>(), tie_rounds = Map<List<Candidate>, Round>()
+  var tie_parts = Map<Int, Int>()
+  for history in histories {
+    var stop = copy real.draws.first
+    for round in history.shown_rounds() {
+      if round.event is not :draw(_, _) | :clear(_) { continue }
+
+      :tie(id) = stop else panic("the slow count has a tie here")
+      number = real.tie_entries[id].number
+      tie_numbers[round.losers] = number
+      tie_parts.get_or_insert(number, 0) += model.parts / history.one_in
+      tie_rounds[round.losers] = round
+      loser = history.losers[round.losers.size]
+      branch = real.draws.ties[id].branches.first_where(each => each.loser == loser)
+        else panic("the loser isn't in the tie")
+      stop = branch.next
+    }
+  }
+
+  ModelReport { election, histories, boards, tie_numbers, tie_rounds, tie_parts }
+}
+
+fn ModelReport.seat_chance(self, losers: [Candidate], candidate: Candidate) -> Value {
+  model.chance(model.after(@histories, losers), history => history.board.has(candidate))
+}
+
+fn ModelReport.summary(self) -> Text {
+  var candidates = List.filled_by(@election.names.size, at => Candidate(at))
+  chances = candidates.map(candidate => @seat_chance([], candidate))
+  candidates.sort_with((a, b) => chances[b].is_below(chances[a]))
+
+  var seats = List<List<Text>>(), boards = List<List<Text>>()
+  for each in candidates {
+    seats.push([@election.names[each], "{chances[each]}", chances[each].percent()])
+  }
+
+  for at, board in @boards {
+    chance = model.chance(@histories, history => history.board == board)
+    boards.push(["Board {at + 1}", "{chance}", chance.percent(), @election.names_of(board)])
+  }
+
+  "Chance of a seat\n{indented_table(seats, [:left, :right, :right])}\n"
+    + "Possible boards\n{indented_table(boards, [:left, :right, :right, :left])}"
+}
+
+fn ModelReport.outcome(self, losers: [Candidate]) -> Text {
+  open = model.after(@histories, losers)
+  if open.any(history => history.board != open[0].board) { return "tie {@tie_numbers[losers]}" }
+  "board {(@boards.find(open[0].board) else panic("every board is listed")) + 1}"
+}
+
+fn ModelReport.stakes(self, round: Round, tied: [Candidate]) -> Text {
+  candidates = List.filled_by(@election.names.size, at => Candidate(at))
+  affected = candidates.filter(
+    candidate => tied.any(
+      loser => @seat_chance(round.losers, candidate)
+        .is_below(@seat_chance(round.losers + [loser], candidate))
+    )
+  )
+
+  var rows: List<List<Text>> = [["If out", "Then"]]
+  for candidate in affected { rows[0].push(@election.names[candidate]) }
+  for loser in tied {
+    losers = round.losers + [loser]
+    var row: List<Text> = [@election.names[loser], @outcome(losers)]
+    for candidate in affected { row.push("{@seat_chance(losers, candidate)}") }
+    rows.push(row)
+  }
+
+  indented_table(rows, [])
+}
+
+fn ModelReport.situation(self, round: Round, tied: [Candidate]) -> Text {
+  number = @tie_numbers[round.losers]
+  chance = model.ratio(@tie_parts[number], model.parts)
+  votes = "{round.votes[tied[0]]} votes"
+  everyone = List.filled_by(@election.names.size, at => Candidate(at))
+  out = everyone.filter(each => not round.running.has(each) and not round.winners.has(each))
+
+  var text = "Tie {number}: {@election.names_of(tied)}, with "
+  text += if votes == "1 votes" { "1 vote each\n" } else { "{votes} each\n" }
+  text += "  Chance that it comes up: {chance} ({chance.percent()})\n"
+  if round.winners.size > 0 {
+    text += "  Already elected: {@election.names_of(round.winners)}\n"
+  }
+
+  if out.size > 0 { text += "  Already out: {@election.names_of(out)}\n" }
+  text
+}
+
+fn ModelReport.tie(self, round: Round, verdict: Verdict) -> Text {
+  match round.event {
+    :draw(tied, _) if verdict == :decisive => @situation(round, tied) + @stakes(round, tied)
+    :draw(tied, _) => {
+      outcomes = Set.of(tied.map(loser => @outcome(round.losers + [loser])))
+      "{@situation(round, tied)}  Then: {outcomes.keys().join(" or ")}\n"
+    }
+    :clear(tied) => @situation(round, tied)
+      + "  All of them go out, in any order.\n  Then: {@outcome(round.losers + tied[1..])}\n"
+    else => panic("the round has a tie")
+  }
+}
+
+fn ModelReport.text(self) -> Text {
+  var ties = Map<Int, (Verdict, Text)>()
+  for losers, round in @tie_rounds {
+    // Routes that share a number have to agree on all that's said of their tie.
+    verdict = model.verdict(@histories, losers)
+    tie = (verdict, @tie(round, verdict))
+    expect ties.get_or_insert(@tie_numbers[losers], tie) == tie
+  }
+
+  in_order = List.filled_by(ties.size, at => ties[at + 1])
+  expect in_order.map(tie => Int(tie.0)).is_sorted()
+
+  var text = "{heading(@election)}\n{@summary()}"
+  for verdict in Verdict.all {
+    (title, explanation) = introduction(verdict)
+    entries = in_order.filter(tie => tie.0 == verdict).map(tie => "\n{tie.1}")
+    listing = "{entries.size}\n{explanation}\n{entries.join("")}"
+    text += "\n{title}: " + if entries.is_empty() { "none\n" } else { listing }
+  }
+
+  text
+}
+
+test "every figure in the report is the slow count's" (sketch: Sketch) {
+  set_time_limit(120s)
+  expect write(sketch.election()) == ModelReport(sketch.election()).text()
+}
+
+test "every figure in the report is the slow count's in the hard cases" {
+  for election in hard_cases() { expect write(election) == ModelReport(election).text() }
 }
