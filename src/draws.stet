@@ -170,6 +170,13 @@ pub fn seat_chance(odds: Odds, candidate: Candidate) -> Fraction {
 }
 
 pub fn Draws.verdict(self, id: TieId) -> Verdict {
+  // It's each board's odds that count, since a lot may change who sits with whom and nothing else.
+  claim (result == :harmless) == (@ties[id].odds.size == 1)
+  claim if result != :harmless {
+    (result == :neutral)
+      == every branch in @ties[id].branches { @odds(branch.next) == @ties[id].odds }
+  }
+
   tie = @ties[id]
   if tie.odds.size == 1 { return :harmless }
   if tie.branches.all(branch => @odds(branch.next) == tie.odds) { :neutral } else { :decisive }

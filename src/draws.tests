@@ -1,7 +1,7 @@
 import random
 import ./election { Ballot, Positive, Ranking }
 import ./model { History, parts }
-import ./samples { Sketch, election_of }
+import ./samples { Sketch, election_of, pairings }
 
 fn odds_of(election: Election) -> Odds {
   draws = follow(election)
@@ -138,6 +138,19 @@ test "a tie is decisive if it changes the odds, even of the same two boards" {
   lines = "A, B, C, D; A > C; 2: B; C > B; 3: D"
   expect first_verdict(1, lines) == :decisive
   expect chances(election_of(1, lines)) == ["0", "3/8", "0", "5/8"]
+}
+
+test "a tie is decisive if it changes who sits with whom, though nobody's chance of a seat" {
+  draws = follow(election_of(2, pairings))
+  :tie(id) = draws.first else panic("the sample has a tie")
+  branch_odds = draws.ties[id].branches.map(branch => draws.odds(branch.next))
+  expect branch_odds.map(odds => odds.keys().sorted()) == [[[0, 3], [1, 2]], [[0, 2], [1, 3]]]
+  for odds in branch_odds {
+    expect List.filled_by(6, candidate => "{seat_chance(odds, candidate)}")
+      == ["1/2", "1/2", "1/2", "1/2", "0", "0"]
+  }
+
+  expect draws.verdict(id) == :decisive
 }
 
 // Returns the ties that a history passes through, each with the lots that were lost before it.

@@ -28,6 +28,14 @@ fn Paper.ballot(self, candidates: Int) -> Ballot {
   Ballot { ranking, copies: 1 + @copies % 3 }
 }
 
+// For two seats. X and Y tie, and neither can win. If X goes out, A sits with D or B with C. If Y
+// does, A sits with C or B with D. So each of those four has an even chance either way.
+pub const pairings = """
+  A, B, C, D, X, Y
+  5: A > B; 5: A > C; 5: B > A; 5: B > D; 5: C > B; 5: C > D; 5: D > A; 5: D > C
+  6: X > Y; X > C; X > D; 6: Y > X; Y > A; Y > B
+  """
+
 // Elections that a generated one seldom resembles.
 pub fn hard_cases() -> List<Election> {
   [
@@ -38,6 +46,7 @@ pub fn hard_cases() -> List<Election> {
     election_of(3, "A, B, C, D; 5: A > B > C; 5: B > A > D; C; D"),  // two winners at once
     election_of(1, "A, B, C, D; A; B; 3: C; 3: D"),  // a neutral tie
     election_of(1, "A, B, C, D, E; A > C; B > C; 2: C"),  // a harmless tie
+    election_of(2, pairings),
     election_of(2, "A, B; A"),  // nothing to count
   ]
 }
