@@ -1,6 +1,7 @@
 // The association's counting rules, one step at a time.
 import big { Nat }
 import ./election { Ballot, Board, Candidate, Election, Positive, Ranking }
+import ./rules { Paper, Position, droop_quota, still_hopeful, worth_like }
 
 pub type Standing = hopeful | elected | eliminated
 
@@ -32,6 +33,22 @@ pub type Count {
     == @cast * @scale.value()
   claim every method { @cast == old @cast and @seats == old @seats }
 
+spec fn as_papers(piles: [Pile]) -> [Paper] {
+  piles.map(pile => Paper { ranking: pile.ranking, value: pile.votes.value() })
+}
+
+// This count, in the terms of the rules.
+pub spec fn Count.position(self) -> Position {
+  Position {
+    seats: @seats,
+    quota: droop_quota(@cast, @seats),
+    standings: @standings,
+    papers: as_papers(@piles),
+    scale: @scale.value(),
+    is_transfer_due: @is_transfer_due,
+  }
+}
+
 // Where the votes are. `scale` units make one vote.
 pub type Tally {
   pub readonly held: List<Nat>,   // by each candidate
@@ -59,12 +76,17 @@ pub type Step =
 // The ballots are sorted before anything else looks at them, so their order can't matter.
 pub fn Count.start(election: Election) -> Count {
   claim result.cast == election.ballots.sum(ballot => ballot.copies)
+  claim result.position().is_like(rules.start(election))
 
   first_count(election.sorted_ballots(), election.names.size, election.seats)
 }
 
 fn first_count(ballots: [Ballot], candidates: Size, seats: Positive) -> Count {
   claim result.cast == ballots.sum(ballot => ballot.copies)
+  claim every sample: Paper {
+    worth_like(as_papers(result.piles), sample)
+      == ballots.sum(ballot => if ballot.ranking == sample.ranking { ballot.copies } else { 0 })
+  }
 
   Count {
     cast: ballots.sum(ballot => ballot.copies),
@@ -83,12 +105,18 @@ fn new_pile(ballot: Ballot) -> Pile {
 // Returns one pile for each ranking that's worth anything, in a fixed order.
 fn merged(take piles: List<Pile>) -> List<Pile> {
   claim worth(result) == worth(old piles)
+  claim every sample: Paper {
+    worth_like(as_papers(result), sample) == worth_like(as_papers(old piles), sample)
+  }
 
   piles.sort_by(pile => pile.ranking[..])
   var distinct = List<Pile>()
   spec sorted = piles
   for at, pile in take piles {
     invariant worth(distinct) == worth(sorted[..at])
+    invariant every sample: Paper {
+      worth_like(as_papers(distinct), sample) == worth_like(as_papers(sorted[..at]), sample)
+    }
 
     if pile.votes.is_zero() { continue }
 
@@ -101,10 +129,6 @@ fn merged(take piles: List<Pile>) -> List<Pile> {
   }
 
   distinct
-}
-
-spec fn droop_quota(cast: Int, seats: Int) -> Int {
-  if seats > 0 { cast / (seats + 1) + 1 } else { 0 }
 }
 
 pub fn Count.quota(self) -> Int { @cast / (@seats + 1) + 1 }
@@ -279,6 +303,10 @@ fn multiplied(piles: [Pile], candidate: Candidate, theirs: Nat, others: Nat) -> 
   claim worth(result)
     == worth(piles) * others.value()
       - worth_with(piles, candidate) * (others.value() - theirs.value())
+  claim as_papers(result) == as_papers(piles).map(paper => Paper {
+    ranking: paper.ranking,
+    value: paper.value * if paper.is_with(candidate) { theirs.value() } else { others.value() },
+  })
 
   var products = List<Pile>()
   for at, pile in piles {
@@ -296,6 +324,7 @@ fn multiplied(piles: [Pile], candidate: Candidate, theirs: Nat, others: Nat) -> 
 // The winner keeps a quota, and each of their piles shrinks to its share of the surplus.
 pub fn Count.elect(edit self, winner: Candidate) {
   require @standings[winner] == :hopeful
+  claim @position().is_like((old self).position().elect(winner))
 
   total = votes_with(@piles, winner)
   surplus = total.checked_sub(@quota_units()) else panic("a winner has a quota")
@@ -310,6 +339,7 @@ pub fn Count.elect(edit self, winner: Candidate) {
 
 pub fn Count.eliminate(edit self, loser: Candidate) {
   require @standings[loser] == :hopeful
+  claim @position() == (old self).position().eliminate(loser)
 
   @standings[loser] = :eliminated
   @is_transfer_due = true
@@ -336,12 +366,21 @@ pub fn Count.lose_lot(edit self, loser: Candidate) {
 
 // Moves each pile to its first hopeful candidate.
 pub fn Count.transfer(edit self) {
+  claim @position().is_like((old self).position().transfer())
+
   var piles = List<Pile>()
-  for pile in @piles {
+  for at, pile in @piles {
+    invariant piles.size == at
+    invariant every done, moved in piles {
+      moved.ranking == still_hopeful(@piles[done].ranking, @standings)
+        and moved.votes == @piles[done].votes
+    }
+
     ranking = pile.ranking.filter(candidate => @standings[candidate] == :hopeful)
     piles.push(Pile { ranking, votes: pile.votes })
   }
 
+  prove as_papers(piles) == @position().transfer().papers
   @piles = merged(piles)
   @is_transfer_due = false
   @use_largest_unit()
@@ -349,6 +388,8 @@ pub fn Count.transfer(edit self) {
 
 // Puts the votes in lowest terms, which keeps them short and makes equal situations look alike.
 fn Count.use_largest_unit(edit self) {
+  claim @position().is_like((old self).position())
+
   one = Nat.from_u64(1)
   var common = copy @scale
   for pile in @piles {
@@ -366,10 +407,17 @@ fn Count.use_largest_unit(edit self) {
 
 fn divided(piles: [Pile], divisor: Nat) -> List<Pile> {
   claim worth(result) * divisor.value() == worth(piles)
+  claim every sample: Paper {
+    worth_like(as_papers(result), sample) * divisor.value() == worth_like(as_papers(piles), sample)
+  }
 
   var quotients = List<Pile>()
   for at, pile in piles {
     invariant worth(quotients) * divisor.value() == worth(piles[..at])
+    invariant every sample: Paper {
+      worth_like(as_papers(quotients), sample) * divisor.value()
+        == worth_like(as_papers(piles[..at]), sample)
+    }
 
     quotients.push(Pile { ranking: pile.ranking, votes: divide_exactly(pile.votes, divisor) })
   }

@@ -1,0 +1,102 @@
+// The association's rules, for the claims to hold the code to. Nothing here runs. It takes no
+// shortcuts: papers are never merged, and numbers are never reduced.
+import ./count { Standing }
+import ./election { Board, Candidate, Election, Ranking }
+
+// A ballot, or several identical ones. It's with the first candidate of its ranking.
+pub spec data Paper { ranking: Ranking, value: Int }
+
+pub spec fn Paper.is_with(self, candidate: Candidate) -> Bool {
+  @ranking.size > 0 and @ranking[0] == candidate
+}
+
+// A count in progress. A value of `scale` is one vote.
+pub spec data Position {
+  seats: Int,
+  quota: Int,
+  standings: List<Standing>,
+  papers: List<Paper>,
+  scale: Int,
+  is_transfer_due: Bool,
+}
+
+pub spec fn droop_quota(cast: Int, seats: Int) -> Int {
+  if seats > 0 { cast / (seats + 1) + 1 } else { 0 }
+}
+
+pub spec fn start(election: Election) -> Position {
+  Position {
+    seats: election.seats,
+    quota: droop_quota(election.ballots.sum(ballot => ballot.copies), election.seats),
+    standings: election.names.map(_ => Standing.hopeful),
+    papers: election.ballots.map(ballot => Paper { ranking: ballot.ranking, value: ballot.copies }),
+    scale: 1,
+    is_transfer_due: false,
+  }
+}
+
+pub spec fn Position.is_hopeful(self, candidate: Candidate) -> Bool {
+  @standings.get(candidate) == :hopeful
+}
+
+pub spec fn Position.votes(self, candidate: Candidate) -> Int {
+  @papers.sum(paper => if paper.is_with(candidate) { paper.value } else { 0 })
+}
+
+// Each of the winner's papers goes on at surplus / total of its value, and the others keep theirs.
+pub spec fn Position.elect(self, winner: Candidate) -> Position {
+  require @is_hopeful(winner)
+
+  total = @votes(winner)
+  surplus = total - @quota * @scale
+  Position {
+    ..self,
+    standings: @standings.with_item_at(winner, :elected),
+    papers: @papers.map(paper => Paper {
+      ranking: paper.ranking,
+      value: paper.value * if paper.is_with(winner) { surplus } else { total },
+    }),
+    scale: @scale * total,
+    is_transfer_due: true,
+  }
+}
+
+pub spec fn Position.eliminate(self, loser: Candidate) -> Position {
+  require @is_hopeful(loser)
+
+  Position { ..self, standings: @standings.with_item_at(loser, :eliminated), is_transfer_due: true }
+}
+
+// Strikes out everyone who is elected or eliminated.
+pub spec fn still_hopeful(ranking: Ranking, standings: [Standing]) -> Ranking {
+  ranking.filter(candidate => standings.get(candidate) == :hopeful)
+}
+
+// Each paper goes, at its whole value, to the next hopeful that it names.
+pub spec fn Position.transfer(self) -> Position {
+  papers = @papers.map(paper => Paper {
+    ranking: still_hopeful(paper.ranking, @standings),
+    value: paper.value,
+  })
+
+  Position { ..self, papers, is_transfer_due: false }
+}
+
+// The value of the papers that have the same ranking as the sample.
+pub spec fn worth_like(papers: [Paper], sample: Paper) -> Int {
+  papers.sum(paper => if paper.ranking == sample.ranking { paper.value } else { 0 })
+}
+
+// It's the same situation: every ranking has the same number of votes, however they're bundled and
+// whatever their unit.
+pub spec fn Position.is_like(self, other: Position) -> Bool {
+  @seats == other.seats
+    and @quota == other.quota
+    and @standings == other.standings
+    and @is_transfer_due == other.is_transfer_due
+    and @scale > 0
+    and other.scale > 0
+    and every sample: Paper {
+      worth_like(@papers, sample) * other.scale == worth_like(other.papers, sample) * @scale
+    }
+}
