@@ -31,6 +31,8 @@ pub type Count {
   // No vote is lost or invented.
   claim worth(@piles) + winners(@standings) * droop_quota(@cast, @seats) * @scale.value()
     == @cast * @scale.value()
+  // The seats are never overfilled, and there are always enough candidates left to fill them.
+  claim winners(@standings) <= @seats <= @standings.count(each => each != :eliminated)
   claim every method { @cast == old @cast and @seats == old @seats }
 
 spec fn as_papers(piles: [Pile]) -> [Paper] {
@@ -82,6 +84,7 @@ pub fn Count.start(election: Election) -> Count {
 }
 
 fn first_count(ballots: [Ballot], candidates: Size, seats: Positive) -> Count {
+  proved require seats <= candidates
   claim result.cast == ballots.sum(ballot => ballot.copies)
   claim every sample: Paper {
     worth_like(as_papers(result.piles), sample)
@@ -136,6 +139,8 @@ pub fn Count.quota(self) -> Int { @cast / (@seats + 1) + 1 }
 fn Count.quota_units(self) -> Nat { Nat.from_u64(u64(@quota())).mul(@scale) }
 
 pub fn Count.candidates(self, standing: Standing) -> List<Candidate> {
+  claim result == @position().candidates().filter(each => @standings.get(each) == standing)
+  claim result.size == @position().number(standing)
   claim every candidate in result { @standings.get(candidate) == standing }
   claim every candidate, each in @standings {
     if each == standing { result.has(candidate) }
@@ -210,20 +215,35 @@ spec fn Count.is_full_board(self, board: [Candidate]) -> Bool {
 
 // Returns the board, once the seats are full or there's nobody left to spare.
 fn Count.board(self) -> Board? {
-  claim if result is some(board) { @is_full_board(board) }
+  claim if result is some(board) { @is_full_board(board) and board == @position().board() }
+  claim (result is not none) == @position().is_over()
 
+  prove @standings.count(each => each != :eliminated)
+    == @position().number(:elected) + @position().number(:hopeful)
   is_full = @standings.count(standing => standing == :elected) == @seats
   var board = Board()
   for candidate, standing in @standings {
+    invariant board == range_list(0, candidate).filter(each => @position().sits(each))
+    invariant board.size
+      == winners(@standings[..candidate])
+        + if is_full { 0 } else { @standings[..candidate].count(each => each == :hopeful) }
+
     if standing == :elected or (standing == :hopeful and not is_full) { board.push(candidate) }
   }
 
   if board.size == @seats { board } else { none }
 }
 
+spec fn units(held: [Nat], candidate: Int) -> Int { held.get(candidate)?.value() else 0 }
+
+spec fn level_with(candidate: Int, hopefuls: [Int], held: [Nat]) -> [Int] {
+  hopefuls.filter(each => units(held, each) == units(held, candidate))
+}
+
 // Returns those of the hopefuls who hold the fewest votes.
 fn last_placed(hopefuls: [Candidate], held: [Nat]) -> List<Candidate> {
   require every candidate in hopefuls { candidate < held.size }
+  claim if result.size > 0 { result == level_with(result[0], hopefuls, held) }
   claim every one in result {
     hopefuls.has(one) and every other in hopefuls { held[one].value() <= held[other].value() }
   }
@@ -233,8 +253,14 @@ fn last_placed(hopefuls: [Candidate], held: [Nat]) -> List<Candidate> {
   }
 
   var last = List<Candidate>()
-  for candidate in hopefuls {
+  for at, candidate in hopefuls {
+    invariant at == 0 or (last.size > 0 and last == level_with(last[0], hopefuls[..at], held))
+    invariant at > 0 or last.size == 0
+    invariant every one in hopefuls[..at] { held[last[0]].value() <= held[one].value() }
+
     order = if last.is_empty() { 0 } else { held[candidate].compare(held[last[0]]) }
+    proof if order < 0 { prove level_with(candidate, hopefuls[..at], held).size == 0 }
+
     if order < 0 { last.clear() }
     if order <= 0 { last.push(candidate) }
   }
@@ -260,7 +286,18 @@ spec fn Count.may_go_out(self, losers: [Candidate]) -> Bool {
   }
 }
 
+pub spec fn Step.follows(self, position: Position) -> Bool {
+  match position.next_move() {
+    :finish => self is :finish(board) and board == position.board()
+    :elect(first) => self is :elect(winner) and winner == first
+    :transfer => self is :transfer
+    :eliminate_one_of(last) if last.size == 1 => self is :eliminate(loser) and loser == last[0]
+    :eliminate_one_of(last) => self is :draw(tied) and tied == last
+  }
+}
+
 pub fn Count.next_step(self) -> Step {
+  claim result.follows(@position())
   claim match result {
     :elect(winner) => @has_quota(winner)
     :transfer => @is_transfer_due
@@ -275,13 +312,23 @@ pub fn Count.next_step(self) -> Step {
   tally = @tally()
   quota = @quota_units()
   hopefuls = @candidates(:hopeful)
+  prove hopefuls == @position().hopefuls()
+  prove every each in hopefuls { tally.held[each].value() == @position().votes(each) }
   if hopefuls.first_where(candidate => tally.held[candidate].compare(quota) >= 0) is some(winner) {
     return :elect(winner)
   }
 
+  prove @position().first_with_quota() is none
   if @is_transfer_due { return :transfer }
 
   last = last_placed(hopefuls, tally.held)
+  prove last == @position().last_placed() by {
+    prove last.size > 0
+    prove every one in hopefuls {
+      (units(tally.held, one) == units(tally.held, last[0])) == @position().is_last(one)
+    }
+  }
+
   if last.size == 1 { :eliminate(last[0]) } else { :draw(last) }
 }
 
@@ -324,6 +371,7 @@ fn multiplied(piles: [Pile], candidate: Candidate, theirs: Nat, others: Nat) -> 
 // The winner keeps a quota, and each of their piles shrinks to its share of the surplus.
 pub fn Count.elect(edit self, winner: Candidate) {
   require @standings[winner] == :hopeful
+  proved require not @position().is_over()
   claim @position().is_like((old self).position().elect(winner))
 
   total = votes_with(@piles, winner)
@@ -339,6 +387,7 @@ pub fn Count.elect(edit self, winner: Candidate) {
 
 pub fn Count.eliminate(edit self, loser: Candidate) {
   require @standings[loser] == :hopeful
+  proved require not @position().is_over()
   claim @position() == (old self).position().eliminate(loser)
 
   @standings[loser] = :eliminated
@@ -348,6 +397,8 @@ pub fn Count.eliminate(edit self, loser: Candidate) {
 // Returns the hopefuls who have no votes, if the seats can be filled without them. They have
 // nothing to pass on, so they'd go out one after another, whatever order the lots chose.
 pub fn Count.doomed(self) -> List<Candidate> {
+  claim @position().number(:elected) + @position().number(:hopeful) - result.size >= @seats
+
   hopefuls = @candidates(:hopeful)
   without_votes = hopefuls.filter(candidate => not @piles.any(pile => pile.is_with(candidate)))
   others = @candidates(:elected).size + hopefuls.size - without_votes.size
@@ -357,10 +408,19 @@ pub fn Count.doomed(self) -> List<Candidate> {
 // Settles a tie against `loser`. The doomed all go out at once, since drawing among n of them one
 // by one would pass through 2^n situations to reach the same one.
 pub fn Count.lose_lot(edit self, loser: Candidate) {
+  proved require @position().may_lose(loser)
+
   doomed = @doomed()
-  @eliminate(loser)
-  for other in doomed {
-    if other != loser { @eliminate(other) }
+  if doomed.is_empty() { @eliminate(loser) }
+  for at, other in doomed {
+    invariant if doomed.size > 0 {
+      @position().number(:hopeful) == (old self).position().number(:hopeful) - at
+    }
+
+    invariant @position().number(:elected) == (old self).position().number(:elected)
+    invariant @seats == old @seats
+
+    @eliminate(other)
   }
 }
 

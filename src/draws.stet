@@ -97,6 +97,8 @@ pub fn follow_from(take count: Count) -> Draws {
 }
 
 fn after_lot(count: Count, loser: Candidate) -> Count {
+  proved require count.position().may_lose(loser)
+
   var next = copy count
   next.lose_lot(loser)
   next.advance()

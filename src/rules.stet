@@ -1,12 +1,12 @@
 // The association's rules, for the claims to hold the code to. Nothing here runs. It takes no
 // shortcuts: papers are never merged, and numbers are never reduced.
 import ./count { Standing }
-import ./election { Board, Candidate, Election, Ranking }
+import ./election { Election, Ranking }
 
 // A ballot, or several identical ones. It's with the first candidate of its ranking.
 pub spec data Paper { ranking: Ranking, value: Int }
 
-pub spec fn Paper.is_with(self, candidate: Candidate) -> Bool {
+pub spec fn Paper.is_with(self, candidate: Int) -> Bool {
   @ranking.size > 0 and @ranking[0] == candidate
 }
 
@@ -35,16 +35,58 @@ pub spec fn start(election: Election) -> Position {
   }
 }
 
-pub spec fn Position.is_hopeful(self, candidate: Candidate) -> Bool {
+pub spec fn Position.is_hopeful(self, candidate: Int) -> Bool {
   @standings.get(candidate) == :hopeful
 }
 
-pub spec fn Position.votes(self, candidate: Candidate) -> Int {
+pub spec fn Position.votes(self, candidate: Int) -> Int {
   @papers.sum(paper => if paper.is_with(candidate) { paper.value } else { 0 })
 }
 
+pub spec fn Position.number(self, standing: Standing) -> Int {
+  @standings.count(each => each == standing)
+}
+
+pub spec fn Position.candidates(self) -> [Int] { range_list(0, @standings.size) }
+
+// The seats are full, or there's nobody left to spare.
+pub spec fn Position.is_over(self) -> Bool {
+  @number(:elected) >= @seats or @number(:elected) + @number(:hopeful) <= @seats
+}
+
+// Once it's over, the hopefuls take any seats that are left.
+pub spec fn Position.sits(self, candidate: Int) -> Bool {
+  @standings.get(candidate) == :elected or (@is_hopeful(candidate) and @number(:elected) < @seats)
+}
+
+pub spec fn Position.board(self) -> [Int] { @candidates().filter(each => @sits(each)) }
+
+pub spec fn Position.hopefuls(self) -> [Int] { @candidates().filter(each => @is_hopeful(each)) }
+
+pub spec fn Position.first_with_quota(self) -> Int? {
+  @hopefuls().first_where(each => @votes(each) >= @quota * @scale)
+}
+
+pub spec fn Position.is_last(self, candidate: Int) -> Bool {
+  every other in @hopefuls() { @votes(candidate) <= @votes(other) }
+}
+
+pub spec fn Position.last_placed(self) -> [Int] { @hopefuls().filter(each => @is_last(each)) }
+
+pub spec type Move = finish | elect(Int) | transfer | eliminate_one_of(List<Int>)
+
+pub spec fn Position.next_move(self) -> Move {
+  if @is_over() { return :finish }
+  if @first_with_quota() is some(winner) { return :elect(winner) }
+  if @is_transfer_due { :transfer } else { :eliminate_one_of(@last_placed()) }
+}
+
+pub spec fn Position.may_lose(self, candidate: Int) -> Bool {
+  @next_move() is :eliminate_one_of(last) and last.has(candidate)
+}
+
 // Each of the winner's papers goes on at surplus / total of its value, and the others keep theirs.
-pub spec fn Position.elect(self, winner: Candidate) -> Position {
+pub spec fn Position.elect(self, winner: Int) -> Position {
   require @is_hopeful(winner)
 
   total = @votes(winner)
@@ -61,7 +103,7 @@ pub spec fn Position.elect(self, winner: Candidate) -> Position {
   }
 }
 
-pub spec fn Position.eliminate(self, loser: Candidate) -> Position {
+pub spec fn Position.eliminate(self, loser: Int) -> Position {
   require @is_hopeful(loser)
 
   Position { ..self, standings: @standings.with_item_at(loser, :eliminated), is_transfer_due: true }
