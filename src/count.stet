@@ -409,6 +409,7 @@ pub fn Count.doomed(self) -> List<Candidate> {
 // by one would pass through 2^n situations to reach the same one.
 pub fn Count.lose_lot(edit self, loser: Candidate) {
   proved require @position().may_lose(loser)
+  claim @position().moves_left() < (old self).position().moves_left()
 
   doomed = @doomed()
   if doomed.is_empty() { @eliminate(loser) }
@@ -495,7 +496,14 @@ fn divide_exactly(number: Nat, divisor: Nat) -> Nat {
 
 // Carries on until the count needs a draw or has a board.
 pub fn Count.advance(edit self) {
+  claim terminates
+  claim @position().is_at_stop()
+  claim @position().moves_left() <= (old self).position().moves_left()
+
   loop {
+    invariant @position().moves_left() <= (old self).position().moves_left()
+    decreases @position().moves_left()
+
     match @next_step() {
       :elect(winner) => @elect(winner)
       :transfer => @transfer()

@@ -74,6 +74,7 @@ fn until_first_stop(election: Election) -> Count {
 }
 
 pub fn follow(election: Election) -> Draws {
+  claim terminates
   claim stands_for(result.ties, result.first, until_first_stop(election))
 
   follow_from(until_first_stop(election))
@@ -98,6 +99,7 @@ pub fn follow_from(take count: Count) -> Draws {
 
 fn after_lot(count: Count, loser: Candidate) -> Count {
   proved require count.position().may_lose(loser)
+  claim result.position().moves_left() < count.position().moves_left()
 
   var next = copy count
   next.lose_lot(loser)
@@ -106,6 +108,7 @@ fn after_lot(count: Count, loser: Candidate) -> Count {
 }
 
 fn Explorer.visit(edit self, count: Frozen<Count>) -> Stop {
+  decreases count.position().moves_left()
   claim stands_for(@ties, result, count.value)
   claim @ties.size >= (old @ties).size
   claim every id, tie in old @ties { identical(@ties[id], tie) }

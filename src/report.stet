@@ -85,6 +85,8 @@ fn Report.boards(self) -> Text {
 
 // Names the board if it's settled, and otherwise the next tie.
 fn Report.outcome(self, stop: Stop) -> Text {
+  decreases if stop is :tie(_) { 1 } else { 0 }
+
   match stop {
     :board(board) => "board {@board_numbers[board]}"
     :tie(id) if @tie_entries[id].verdict == :harmless =>
@@ -161,6 +163,8 @@ fn Report.ties(self, verdict: Verdict) -> Text {
 }
 
 pub fn write(election: Election) -> Text {
+  claim terminates
+
   report = Report(election)
   var sections: List<Text> = [heading(election), report.chances(), report.boards()]
   for verdict in Verdict.all { sections.push(report.ties(verdict)) }

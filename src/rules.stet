@@ -85,6 +85,16 @@ pub spec fn Position.may_lose(self, candidate: Int) -> Bool {
   @next_move() is :eliminate_one_of(last) and last.has(candidate)
 }
 
+// The count is over, or needs a lot.
+pub spec fn Position.is_at_stop(self) -> Bool {
+  @is_over() or (@next_move() is :eliminate_one_of(last) and last.size != 1)
+}
+
+// Every move lowers this, so every count comes to an end.
+pub spec fn Position.moves_left(self) -> Int {
+  2 * @number(:hopeful) + if @is_transfer_due { 1 } else { 0 }
+}
+
 // Each of the winner's papers goes on at surplus / total of its value, and the others keep theirs.
 pub spec fn Position.elect(self, winner: Int) -> Position {
   require @is_hopeful(winner)

@@ -59,9 +59,13 @@ fn advice(count: Count) -> Text {
 
 // Stops at the board, or at the first tie that `losers` doesn't settle.
 pub fn write(election: Election, losers: [Text]) -> Text {
+  claim terminates
+
   var count = Count.start(election), round = 1, lots_drawn = 0
   var text = "{report.heading(election)}\nRound 1\n{standings(election, count)}"
   loop {
+    decreases count.position().moves_left()
+
     match count.next_step() {
       :elect(winner) => {
         text += "  {election.names[winner]} has a quota, and is elected.\n"
