@@ -33,6 +33,9 @@ pub type Count {
     == @cast * @scale.value()
   // The seats are never overfilled, and there are always enough candidates left to fill them.
   claim winners(@standings) <= @seats <= @standings.count(each => each != :eliminated)
+  claim every pile in @piles {
+    every candidate in pile.ranking { candidate < @standings.size }
+  }
   claim every method { @cast == old @cast and @seats == old @seats }
 
 spec fn as_papers(piles: [Pile]) -> [Paper] {
@@ -85,6 +88,10 @@ pub fn Count.start(election: Election) -> Count {
 
 fn first_count(ballots: [Ballot], candidates: Size, seats: Positive) -> Count {
   proved require seats <= candidates
+  proved require every ballot in ballots {
+    every each in ballot.ranking { each < candidates }
+  }
+
   claim result.cast == ballots.sum(ballot => ballot.copies)
   claim every sample: Paper {
     worth_like(as_papers(result.piles), sample)
@@ -108,6 +115,10 @@ fn new_pile(ballot: Ballot) -> Pile {
 // Returns one pile for each ranking that's worth anything, in a fixed order.
 fn merged(take piles: List<Pile>) -> List<Pile> {
   claim worth(result) == worth(old piles)
+  claim every pile in result {
+    any source in old piles { source.ranking == pile.ranking }
+  }
+
   claim every sample: Paper {
     worth_like(as_papers(result), sample) == worth_like(as_papers(old piles), sample)
   }
@@ -371,7 +382,7 @@ fn multiplied(piles: [Pile], candidate: Candidate, theirs: Nat, others: Nat) -> 
 // The winner keeps a quota, and each of their piles shrinks to its share of the surplus.
 pub fn Count.elect(edit self, winner: Candidate) {
   require @standings[winner] == :hopeful
-  proved require not @position().is_over()
+  proved require not @position().is_over(), @has_quota(winner)
   claim @position().is_like((old self).position().elect(winner))
 
   total = votes_with(@piles, winner)
@@ -497,6 +508,7 @@ fn divide_exactly(number: Nat, divisor: Nat) -> Nat {
 // Carries on until the count needs a draw or has a board.
 pub fn Count.advance(edit self) {
   claim terminates
+  claim never panics except ["deep recursion", divide_exactly]
   claim @position().is_at_stop()
   claim @position().moves_left() <= (old self).position().moves_left()
 
