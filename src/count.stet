@@ -1,6 +1,7 @@
 // The association's counting rules, one step at a time.
 import big { Nat }
 import ./election { Ballot, Board, Candidate, Election, Positive, Ranking }
+import ./fraction { divide_exactly }
 import ./rules { Paper, Position, droop_quota, still_hopeful, worth_like }
 
 pub type Standing = hopeful | elected | eliminated
@@ -495,14 +496,6 @@ fn divided(piles: [Pile], divisor: Nat) -> List<Pile> {
   }
 
   quotients
-}
-
-fn divide_exactly(number: Nat, divisor: Nat) -> Nat {
-  claim result.value() * divisor.value() == number.value()
-
-  division = number.div_rem(divisor) else panic("a common divisor isn't zero")
-  if not division.remainder.is_zero() { panic("a common divisor leaves no remainder") }
-  division.quotient
 }
 
 // Carries on until the count needs a draw or has a board.
