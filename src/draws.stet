@@ -2,12 +2,10 @@
 import ./count { Count }
 import ./election { Board, Candidate, Election, sorting_forgets_order }
 import ./fraction { Fraction }
+import ./odds { Odds, add_share, certainty_of }
 
 // A position in the list of ties.
 pub type TieId = Size
-
-// The chance of each board that's still possible.
-pub type Odds = Map<Board, Fraction>
 
 // Where a count stops next.
 pub type Stop = board(Board) | tie(TieId)
@@ -143,7 +141,7 @@ fn Explorer.visit(edit self, count: Frozen<Count>) -> Stop {
 
 fn odds_at(ties: [Tie], stop: Stop) -> Odds {
   match stop {
-    :board(board) => Map.of_pairs([(board, Fraction.whole(1))])
+    :board(board) => certainty_of(board)
     :tie(id) => ties[id].odds
   }
 }
@@ -154,25 +152,13 @@ fn average_odds(ties: [Tie], branches: [Branch]) -> Odds {
 
   var odds = Odds()
   for branch in branches {
-    for board, chance in odds_at(ties, branch.next) {
-      edit total = odds.get_or_insert(board, Fraction.whole(0))
-      total = total.add(chance.divided_by(branches.size))
-    }
+    add_share(edit odds, odds_at(ties, branch.next), branches.size)
   }
 
   odds
 }
 
 pub fn Draws.odds(self, stop: Stop) -> Odds { odds_at(@ties, stop) }
-
-pub fn seat_chance(odds: Odds, candidate: Candidate) -> Fraction {
-  var total = Fraction.whole(0)
-  for board, chance in odds {
-    if board.has(candidate) { total = total.add(chance) }
-  }
-
-  total
-}
 
 pub fn Draws.verdict(self, id: TieId) -> Verdict {
   // It's each board's odds that count, since a lot may change who sits with whom and nothing else.

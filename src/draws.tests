@@ -1,6 +1,7 @@
 import random
 import ./election { Ballot, Positive, Ranking }
 import ./model { History, parts }
+import ./odds { seat_chance }
 import ./samples { Sketch, election_of, pairings }
 
 fn odds_of(election: Election) -> Odds {

@@ -44,3 +44,12 @@ pub spec fn Ratio.over(self, parts: Int) -> Ratio {
 
   ratio(@top, @bottom * parts)
 }
+
+pub spec fn total(ratios: [Ratio]) -> Ratio {
+  last = ratios.last() else return zero()
+  total(ratios[..ratios.size - 1]).plus(last)
+}
+
+pub spec fn average(ratios: [Ratio]) -> Ratio {
+  if ratios.size == 0 { zero() } else { total(ratios).over(ratios.size) }
+}

@@ -1,9 +1,10 @@
 // Writes up the draws for the members.
 import unicode
 import ./count { Count, Standing }
-import ./draws { Draws, Odds, Stop, Tie, TieId, Verdict }
+import ./draws { Draws, Stop, Tie, TieId, Verdict }
 import ./election { Board, Candidate, Election }
 import ./fraction { Fraction }
+import ./odds { Odds, seat_chance }
 
 type Report {
   election: read Election,
@@ -63,9 +64,7 @@ pub fn indented_table(rows: [List<Text>], alignments: [unicode.Align]) -> Text {
 
 fn Report.chances(self) -> Text {
   var chances = List<(Text, Fraction)>()
-  for candidate, name in @election.names {
-    chances.push((name, draws.seat_chance(@odds, candidate)))
-  }
+  for candidate, name in @election.names { chances.push((name, seat_chance(@odds, candidate))) }
 
   chances.sort_with((a, b) => a.1.exceeds(b.1))
 
@@ -123,7 +122,7 @@ fn Report.stakes(self, tie: Tie) -> Text {
   }
 
   for candidate, name in @election.names {
-    chances = branch_odds.map(odds => draws.seat_chance(odds, candidate))
+    chances = branch_odds.map(odds => seat_chance(odds, candidate))
     if chances.all(chance => chance == chances[0]) { continue }
 
     rows[0].push(name)

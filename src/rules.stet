@@ -2,6 +2,7 @@
 // shortcuts: papers are never merged, and numbers are never reduced.
 import ./count { Standing }
 import ./election { Election, Ranking }
+import ./ratio { Ratio, one, zero }
 
 // A ballot, or several identical ones. It's with the first candidate of its ranking.
 pub spec data Paper { ranking: Ranking, value: Int }
@@ -151,4 +152,20 @@ pub spec fn Position.is_like(self, other: Position) -> Bool {
     and every sample: Paper {
       worth_like(@papers, sample) * other.scale == worth_like(other.papers, sample) * @scale
     }
+}
+
+// Something that the members may want the chance of.
+pub spec type Event = any_board | board(List<Int>) | seat(Int)
+
+pub spec fn Event.happens_with(self, board: [Int]) -> Bool {
+  match self {
+    :any_board => true
+    :board(wanted) => board == wanted
+    :seat(candidate) => board.has(candidate)
+  }
+}
+
+// Its chance, once the board is known.
+pub spec fn Event.given(self, board: [Int]) -> Ratio {
+  if @happens_with(board) { one() } else { zero() }
 }

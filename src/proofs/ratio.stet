@@ -52,3 +52,105 @@ pub proof fn ratio_over(a: Int, b: Int, parts: Int) {
   unfold x.over(parts)
   same_ratio(x.top, x.bottom * parts, a, b * parts)
 }
+
+pub proof fn zero_adds_nothing(a: Ratio) {
+  claim a.plus(zero()) == a and zero().plus(a) == a
+
+  a.is_ratio(a.top, a.bottom)
+  ratio_plus(a.top, a.bottom, 0, 1)
+  ratio_plus(0, 1, a.top, a.bottom)
+}
+
+pub proof fn zero_has_no_parts(parts: Int) {
+  require parts > 0
+  claim zero().over(parts) == zero()
+
+  ratio_over(0, 1, parts)
+  same_ratio(0, parts, 0, 1)
+}
+
+pub proof fn plus_in_any_order(a: Ratio, b: Ratio, c: Ratio) {
+  claim a.plus(b).plus(c) == a.plus(b.plus(c))
+  claim a.plus(b).plus(c) == a.plus(c).plus(b)
+
+  a.is_ratio(a.top, a.bottom)
+  b.is_ratio(b.top, b.bottom)
+  c.is_ratio(c.top, c.bottom)
+  unfold a.plus(b)
+  unfold a.plus(c)
+  unfold b.plus(c)
+  ratio_plus(a.top * b.bottom + b.top * a.bottom, a.bottom * b.bottom, c.top, c.bottom)
+  ratio_plus(a.top * c.bottom + c.top * a.bottom, a.bottom * c.bottom, b.top, b.bottom)
+  ratio_plus(a.top, a.bottom, b.top * c.bottom + c.top * b.bottom, b.bottom * c.bottom)
+}
+
+pub proof fn over_distributes(a: Ratio, b: Ratio, parts: Int) {
+  require parts > 0
+  claim a.plus(b).over(parts) == a.over(parts).plus(b.over(parts))
+
+  top = a.top * b.bottom + b.top * a.bottom
+  bottom = a.bottom * b.bottom
+  unfold a.plus(b)
+  unfold a.over(parts)
+  unfold b.over(parts)
+  ratio_over(top, bottom, parts)
+  ratio_plus(a.top, a.bottom * parts, b.top, b.bottom * parts)
+  same_ratio(top, bottom * parts, top * parts, bottom * parts * parts)
+}
+
+pub proof fn total_without(ratios: [Ratio], at: Int) {
+  require 0 <= at < ratios.size
+  decreases ratios.size
+  claim total(ratios) == total(ratios.without(at)).plus(ratios[at])
+
+  last = ratios.size - 1
+  if at < last {
+    total_without(ratios[..last], at)
+    prove ratios.without(at)[..last - 1] == ratios[..last].without(at)
+    plus_in_any_order(total(ratios[..last].without(at)), ratios[at], ratios[last])
+  } else {
+    prove ratios.without(at) == ratios[..last]
+  }
+}
+
+// Adding to one of the ratios adds the same to their total.
+pub proof fn total_grows(before: [Ratio], at: Int, extra: Ratio) {
+  require 0 <= at < before.size
+  claim total(before.with_item_at(at, before[at].plus(extra))) == total(before).plus(extra)
+
+  after = before.with_item_at(at, before[at].plus(extra))
+  total_without(before, at)
+  total_without(after, at)
+  prove after.without(at) == before.without(at)
+  plus_in_any_order(total(before.without(at)), before[at], extra)
+}
+
+proof fn total_of_equals(ratios: [Ratio], each: Ratio) {
+  require every other in ratios { other == each }
+  decreases ratios.size
+  claim total(ratios) == ratio(each.top * ratios.size, each.bottom)
+
+  if ratios.size == 0 {
+    same_ratio(0, 1, 0, each.bottom)
+  } else {
+    top = each.top * (ratios.size - 1)
+    total_of_equals(ratios[..ratios.size - 1], each)
+    each.is_ratio(each.top, each.bottom)
+    ratio_plus(top, each.bottom, each.top, each.bottom)
+    same_ratio(
+      top * each.bottom + each.top * each.bottom,
+      each.bottom * each.bottom,
+      each.top * ratios.size,
+      each.bottom,
+    )
+  }
+}
+
+pub proof fn average_of_equals(ratios: [Ratio], each: Ratio) {
+  require ratios.size > 0, every other in ratios { other == each }
+  claim average(ratios) == each
+
+  total_of_equals(ratios, each)
+  ratio_over(each.top * ratios.size, each.bottom, ratios.size)
+  each.is_ratio(each.top * ratios.size, each.bottom * ratios.size)
+}
