@@ -2,7 +2,11 @@
 import ./count { Count }
 import ./election { Board, Candidate, Election, sorting_forgets_order }
 import ./fraction { Fraction }
-import ./odds { Odds, add_share, certainty_of }
+import ./odds { Odds, add_share, certainty_of, chance_in }
+import ./ratio { Ratio, average, total }
+import ./rules { Event }
+
+part proofs/draws
 
 // A position in the list of ties.
 pub type TieId = Size
@@ -51,9 +55,36 @@ spec fn covers(odds: Odds, ties: [Tie], stop: Stop) -> Bool {
   }
 }
 
+spec fn Stop.is_among(self, ties: [Tie]) -> Bool {
+  if self is :tie(id) { id < ties.size } else { true }
+}
+
+// The chance that's reported for the event, from this stop on.
+spec fn reported(ties: [Tie], stop: Stop, event: Event) -> Ratio {
+  match stop {
+    :board(board) => event.given(board)
+    :tie(id) => if id < ties.size { chance_in(ties[id].odds, event) } else { ratio.zero() }
+  }
+}
+
+spec fn after_each(ties: [Tie], branches: [Branch], event: Event) -> [Ratio] {
+  branches.map(branch => reported(ties, branch.next, event))
+}
+
+// The tie's odds are the average of its branches', which lead to boards or to earlier ties.
+spec fn is_averaged(earlier: [Tie], tie: Tie) -> Bool {
+  opaque
+  tie.branches.size > 0
+    and (every branch in tie.branches { branch.next.is_among(earlier) })
+    and every event: Event {
+      chance_in(tie.odds, event) == average(after_each(earlier, tie.branches, event))
+    }
+}
+
 // A tie comes after all those that it can lead to.
 pub type Draws { pub readonly ties: List<Tie>, pub readonly first: Stop }
   claim every tie in @ties { is_followed(@ties, tie) }
+  claim every id, tie in @ties { is_averaged(@ties[..id], tie) }
 
 // How much a tie matters, the most first.
 pub type Verdict =
@@ -63,6 +94,7 @@ pub type Verdict =
 
 type Explorer { ties: List<Tie> = [], seen: Map<Frozen<Count>, TieId> = Map() }
   claim every tie in @ties { is_followed(@ties, tie) }
+  claim every id, tie in @ties { is_averaged(@ties[..id], tie) }
   claim every count, id in @seen { stands_for(@ties, :tie(id), count.value) }
 
 fn until_first_stop(election: Election) -> Count {
@@ -134,12 +166,17 @@ fn Explorer.visit(edit self, count: Frozen<Count>) -> Stop {
 
   id = @ties.size
   odds = average_odds(@ties, branches)
+  spec earlier = @ties
   @ties.push(Tie { count, branches, odds })
+  prove every older in 0..=id { identical(@ties[..older], earlier[..older]) }
+  prove is_averaged(earlier, @ties[id])
   @seen[count] = id
   :tie(id)
 }
 
 fn odds_at(ties: [Tie], stop: Stop) -> Odds {
+  claim every event: Event { chance_in(result, event) == reported(ties, stop, event) }
+
   match stop {
     :board(board) => certainty_of(board)
     :tie(id) => ties[id].odds
@@ -149,16 +186,42 @@ fn odds_at(ties: [Tie], stop: Stop) -> Odds {
 // The lot is fair, so each branch has the same weight.
 fn average_odds(ties: [Tie], branches: [Branch]) -> Odds {
   claim every branch in branches { covers(result, ties, branch.next) }
+  claim every event: Event {
+    chance_in(result, event) == average(after_each(ties, branches, event))
+  }
 
   var odds = Odds()
-  for branch in branches {
+  proof if branches.size > 0 { ratio.zero_has_no_parts(branches.size) }
+  for at, branch in branches {
+    invariant every event: Event {
+      chance_in(odds, event)
+        == if at == 0 {
+          ratio.zero()
+        } else {
+          total(after_each(ties, branches[..at], event)).over(branches.size)
+        }
+    }
+
     add_share(edit odds, odds_at(ties, branch.next), branches.size)
+    prove every event: Event {
+      chance_in(odds, event)
+        == total(after_each(ties, branches[..at + 1], event)).over(branches.size)
+    } by {
+      one_more_branch(ties, branches, at, event)
+    }
   }
 
   odds
 }
 
-pub fn Draws.odds(self, stop: Stop) -> Odds { odds_at(@ties, stop) }
+pub fn Draws.odds(self, stop: Stop) -> Odds {
+  claim every event: Event { chance_in(result, event) == reported(@ties, stop, event) }
+
+  // The chances of the boards add up to 1.
+  claim chance_in(result, :any_board) == ratio.one() by { odds_add_up(self, stop) }
+
+  odds_at(@ties, stop)
+}
 
 pub fn Draws.verdict(self, id: TieId) -> Verdict {
   // It's each board's odds that count, since a lot may change who sits with whom and nothing else.

@@ -1,0 +1,48 @@
+part of draws
+
+proof fn one_more_branch(ties: [Tie], branches: [Branch], at: Int, event: Event) {
+  require 0 <= at < branches.size
+  claim total(after_each(ties, branches[..at + 1], event)).over(branches.size)
+    == total(after_each(ties, branches[..at], event))
+      .over(branches.size)
+      .plus(reported(ties, branches[at].next, event).over(branches.size))
+
+  done = after_each(ties, branches[..at], event)
+  prove after_each(ties, branches[..at + 1], event)[..at] == done
+  ratio.over_distributes(total(done), reported(ties, branches[at].next, event), branches.size)
+}
+
+// Orders the stops, so that each branch leads to a lower one.
+spec fn Stop.rank(self) -> Int {
+  if self is :tie(id) { id + 1 } else { 0 }
+}
+
+proof fn tie_is_average(draws: Draws, id: TieId, event: Event) {
+  require id < draws.ties.size
+  claim draws.ties[id].branches.size > 0
+  claim every branch in draws.ties[id].branches { branch.next.rank() <= id }
+  claim reported(draws.ties, :tie(id), event)
+    == average(after_each(draws.ties, draws.ties[id].branches, event))
+
+  tie = draws.ties[id]
+  unfold is_averaged(draws.ties[..id], tie)
+  prove after_each(draws.ties[..id], tie.branches, event)
+    == after_each(draws.ties, tie.branches, event)
+}
+
+proof fn odds_add_up(draws: Draws, stop: Stop) {
+  decreases stop.rank()
+  claim if stop.is_among(draws.ties) { reported(draws.ties, stop, :any_board) == ratio.one() }
+
+  if stop is :tie(id) and id < draws.ties.size {
+    branches = draws.ties[id].branches
+    tie_is_average(draws, id, :any_board)
+    prove every branch in branches {
+      reported(draws.ties, branch.next, :any_board) == ratio.one()
+    } by {
+      odds_add_up(draws, branch.next)
+    }
+
+    ratio.average_of_equals(after_each(draws.ties, branches, :any_board), ratio.one())
+  }
+}
