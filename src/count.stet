@@ -503,17 +503,22 @@ pub fn Count.advance(edit self) {
   claim terminates
   claim never panics except ["deep recursion", divide_exactly]
   claim @position().is_at_stop()
+  claim @position().has_chances_of((old self).position())
   claim @position().moves_left() <= (old self).position().moves_left()
 
   loop {
     invariant @position().moves_left() <= (old self).position().moves_left()
+    invariant @position().has_chances_of((old self).position())
     decreases @position().moves_left()
 
+    spec before = @position()
     match @next_step() {
       :elect(winner) => @elect(winner)
       :transfer => @transfer()
       :eliminate(loser) => @eliminate(loser)
       :draw(_) | :finish(_) => return
     }
+
+    proof rules.forced_move_keeps_chances(before, @position())
   }
 }

@@ -2,7 +2,9 @@
 // shortcuts: papers are never merged, and numbers are never reduced.
 import ./count { Standing }
 import ./election { Election, Ranking }
-import ./ratio { Ratio, one, zero }
+import ./ratio { Ratio, average, one, zero }
+
+part proofs/rules
 
 // A ballot, or several identical ones. It's with the first candidate of its ranking.
 pub spec data Paper { ranking: Ranking, value: Int }
@@ -72,7 +74,11 @@ pub spec fn Position.is_last(self, candidate: Int) -> Bool {
   every other in @hopefuls() { @votes(candidate) <= @votes(other) }
 }
 
-pub spec fn Position.last_placed(self) -> [Int] { @hopefuls().filter(each => @is_last(each)) }
+pub spec fn Position.last_placed(self) -> [Int] {
+  claim every each in result { @is_hopeful(each) }
+
+  @hopefuls().filter(each => @is_last(each))
+}
 
 pub spec type Move = finish | elect(Int) | transfer | eliminate_one_of(List<Int>)
 
@@ -116,6 +122,8 @@ pub spec fn Position.elect(self, winner: Int) -> Position {
 
 pub spec fn Position.eliminate(self, loser: Int) -> Position {
   require @is_hopeful(loser)
+  claim result.number(:hopeful) == @number(:hopeful) - 1
+  claim result.number(:elected) == @number(:elected)
 
   Position { ..self, standings: @standings.with_item_at(loser, :eliminated), is_transfer_due: true }
 }
@@ -168,4 +176,31 @@ pub spec fn Event.happens_with(self, board: [Int]) -> Bool {
 // Its chance, once the board is known.
 pub spec fn Event.given(self, board: [Int]) -> Ratio {
   if @happens_with(board) { one() } else { zero() }
+}
+
+// The event's chance, when every lot is fair and eliminates one candidate.
+pub spec fn Position.chance(self, event: Event) -> Ratio {
+  opaque
+
+  decreases (@moves_left(), 1, 0)
+
+  match @next_move() {
+    :finish => event.given(@board())
+    :elect(winner) => @elect(winner).chance(event)
+    :transfer => @transfer().chance(event)
+    :eliminate_one_of(last) => average(@chances_if_out(last, event))
+  }
+}
+
+pub spec fn Position.chances_if_out(self, losers: [Int], event: Event) -> [Ratio] {
+  require every loser in losers { @is_hopeful(loser) }
+  decreases (@moves_left(), 0, losers.size)
+  claim result.size == losers.size
+
+  last = losers.last() else return []
+  @chances_if_out(losers[..losers.size - 1], event) + [@eliminate(last).chance(event)]
+}
+
+pub spec fn Position.has_chances_of(self, other: Position) -> Bool {
+  every event: Event { @chance(event) == other.chance(event) }
 }
