@@ -10,6 +10,11 @@ pub type Standing = hopeful | elected | eliminated
 // candidate of the ranking, and are exhausted if it's empty.
 data Pile { ranking: Ranking, votes: Nat }
 
+// It's worth something, and is with a hopeful unless it's exhausted.
+spec fn Pile.is_in_play(self, standings: [Standing]) -> Bool {
+  @votes.value() > 0 and (@ranking.size == 0 or standings.get(@ranking[0]) == :hopeful)
+}
+
 spec fn worth(piles: [Pile]) -> Int { piles.sum(pile => pile.votes.value()) }
 
 spec fn worth_with(piles: [Pile], candidate: Candidate) -> Int {
@@ -37,6 +42,7 @@ pub type Count {
   claim every pile in @piles {
     every candidate in pile.ranking { candidate < @standings.size }
   }
+  claim @is_transfer_due or every pile in @piles { pile.is_in_play(@standings) }
   claim every method { @cast == old @cast and @seats == old @seats }
 
 spec fn as_papers(piles: [Pile]) -> [Paper] {
@@ -116,6 +122,7 @@ fn new_pile(ballot: Ballot) -> Pile {
 // Returns one pile for each ranking that's worth anything, in a fixed order.
 fn merged(take piles: List<Pile>) -> List<Pile> {
   claim worth(result) == worth(old piles)
+  claim every pile in result { pile.votes.value() > 0 }
   claim every pile in result {
     any source in old piles { source.ranking == pile.ranking }
   }
@@ -410,9 +417,18 @@ pub fn Count.eliminate(edit self, loser: Candidate) {
 // nothing to pass on, so they'd go out one after another, whatever order the lots chose.
 pub fn Count.doomed(self) -> List<Candidate> {
   claim @position().number(:elected) + @position().number(:hopeful) - result.size >= @seats
+  claim if result.size > 0 and not @is_transfer_due {
+    every each in @position().candidates() { result.has(each) == @position().is_unwanted(each) }
+  }
 
   hopefuls = @candidates(:hopeful)
   without_votes = hopefuls.filter(candidate => not @piles.any(pile => pile.is_with(candidate)))
+  prove if not @is_transfer_due {
+    every each in hopefuls {
+      @position().is_unwanted(each) == not @piles.any(pile => pile.is_with(each))
+    }
+  }
+
   others = @candidates(:elected).size + hopefuls.size - without_votes.size
   if others >= @seats { without_votes } else { [] }
 }
@@ -423,6 +439,10 @@ pub fn Count.lose_lot(edit self, loser: Candidate) {
   proved require @position().may_lose(loser)
   claim @position().moves_left() < (old self).position().moves_left()
 
+  // The chances are just what they'd be if the loser went out alone.
+  claim @position().has_chances_of((old self).position().eliminate(loser))
+
+  spec before = @position()
   doomed = @doomed()
   if doomed.is_empty() { @eliminate(loser) }
   for at, other in doomed {
@@ -432,8 +452,28 @@ pub fn Count.lose_lot(edit self, loser: Candidate) {
 
     invariant @position().number(:elected) == (old self).position().number(:elected)
     invariant @seats == old @seats
+      and @cast == old @cast
+      and identical(@piles, old @piles)
+      and @scale == old @scale
+    invariant @standings.size == before.standings.size and (at == 0 or @is_transfer_due)
+    invariant if doomed.size > 0 {
+      every each, standing in @standings {
+        standing == if doomed[..at].has(each) { :eliminated } else { before.standings[each] }
+      }
+    }
+
+    invariant doomed.size > 0 or @position() == before.eliminate(loser)
 
     @eliminate(other)
+  }
+
+  proof if doomed.size > 0 {
+    prove every each in before.candidates() { doomed.has(each) == before.is_unwanted(each) }
+    prove @standings == before.cleared().standings
+    prove @position() == before.cleared()
+    prove before.can_clear()
+    prove before.is_unwanted(doomed[0])
+    rules.clearing_settles_lot(before, doomed[0], loser)
   }
 }
 

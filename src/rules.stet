@@ -4,7 +4,7 @@ import ./count { Standing }
 import ./election { Election, Ranking }
 import ./ratio { Ratio, average, one, zero }
 
-part proofs/rules
+part proofs/doomed, proofs/rules
 
 // A ballot, or several identical ones. It's with the first candidate of its ranking.
 pub spec data Paper { ranking: Ranking, value: Int }

@@ -1,0 +1,169 @@
+// Why candidates with no votes can go out together, though the rules draw among them one by one.
+part of rules
+
+pub spec fn Position.is_unwanted(self, candidate: Int) -> Bool {
+  @is_hopeful(candidate) and @votes(candidate) == 0
+}
+
+// All the hopefuls who have no votes are out.
+pub spec fn Position.cleared(self) -> Position {
+  standings = @candidates()
+    .map(each => if @is_unwanted(each) { Standing.eliminated } else { @standings[each] })
+  Position { ..self, standings, is_transfer_due: true }
+}
+
+// Each paper is with a hopeful or is exhausted, and the next to go out can all be spared.
+pub spec fn Position.can_clear(self) -> Bool {
+  (every paper in @papers {
+    paper.value >= 0 and (paper.ranking.size == 0 or @is_hopeful(paper.ranking[0]))
+  })
+    and (every each in @candidates() { not @is_hopeful(each) or @votes(each) < @quota * @scale })
+    and @number(:elected) < @seats <= @number(:elected) + @cleared().number(:hopeful)
+}
+
+proof fn count_is_at_most(fewer: [Standing], more: [Standing]) {
+  require fewer.size == more.size,
+    every at, each in fewer { each != :hopeful or more[at] == :hopeful }
+  decreases fewer.size
+  claim fewer.count(each => each == :hopeful) <= more.count(each => each == :hopeful)
+
+  if fewer.size > 0 { count_is_at_most(fewer[1..], more[1..]) }
+}
+
+// If nobody has a quota, the votes move before anything else can happen.
+proof fn transfer_comes_next(position: Position, event: Event) {
+  require position.is_transfer_due
+  require every each in position.candidates() {
+    not position.is_hopeful(each) or position.votes(each) < position.quota * position.scale
+  }
+
+  claim position.chance(event) == position.transfer().chance(event)
+
+  prove position.first_with_quota() is none
+  prove position.board() == position.transfer().board()
+
+  unfold position.chance(event)
+  unfold position.transfer().chance(event)
+}
+
+proof fn no_paper_exceeds_votes(position: Position, candidate: Int) {
+  require every paper in position.papers { paper.value >= 0 }
+  claim position.votes(candidate) >= 0
+  claim every paper in position.papers {
+    not paper.is_with(candidate) or paper.value <= position.votes(candidate)
+  }
+}
+
+proof fn nothing_moves(position: Position, loser: Int, candidate: Int) {
+  require position.can_clear(), position.is_unwanted(loser)
+  claim position.eliminate(loser).transfer().votes(candidate) == position.votes(candidate)
+
+  standings = position.eliminate(loser).standings
+  no_paper_exceeds_votes(position, loser)
+  prove every paper in position.papers {
+    paper.value == 0 or still_hopeful(paper.ranking, standings).first() == paper.ranking.first()
+  } by {
+    keeps_first(paper.ranking, standings)
+  }
+}
+
+proof fn keeps_first(ranking: Ranking, standings: [Standing]) {
+  spec rest = still_hopeful(ranking, standings)
+  claim rest.size == 0 or standings.get(rest[0]) == :hopeful
+  claim if ranking.size == 0 or standings.get(ranking[0]) == :hopeful {
+    rest.first() == ranking.first()
+  }
+}
+
+proof fn strike_out_twice(ranking: Ranking, first: [Standing], second: [Standing]) {
+  require first.size == second.size,
+    every at, each in second { each != :hopeful or first[at] == :hopeful }
+  claim still_hopeful(still_hopeful(ranking, first), second) == still_hopeful(ranking, second)
+}
+
+// When one of them has gone out, the rest are still in the same plight.
+proof fn one_fewer(position: Position, loser: Int) {
+  require position.can_clear(), position.is_unwanted(loser)
+
+  spec next = position.eliminate(loser).transfer()
+  claim next.can_clear()
+  claim next.cleared().transfer() == position.cleared().transfer()
+
+  prove every each in position.candidates() { next.votes(each) == position.votes(each) } by {
+    nothing_moves(position, loser, each)
+  }
+
+  prove next.cleared().standings == position.cleared().standings
+  prove every paper in position.papers {
+    still_hopeful(still_hopeful(paper.ranking, next.standings), position.cleared().standings)
+      == still_hopeful(paper.ranking, position.cleared().standings)
+  } by {
+    strike_out_twice(paper.ranking, next.standings, position.cleared().standings)
+  }
+
+  prove next.cleared().transfer().papers == position.cleared().transfer().papers
+}
+
+proof fn unwanted_are_last(position: Position, loser: Int) {
+  require position.can_clear(), position.is_unwanted(loser), not position.is_transfer_due
+  claim position.next_move() == :eliminate_one_of(position.last_placed())
+  claim position.last_placed().has(loser)
+  claim every each in position.last_placed() { position.is_unwanted(each) }
+
+  count_is_at_most(position.cleared().standings, position.eliminate(loser).standings)
+  prove position.first_with_quota() is none
+  prove every each in position.hopefuls() { position.votes(each) >= 0 } by {
+    no_paper_exceeds_votes(position, each)
+  }
+
+  prove position.hopefuls().has(loser)
+  prove position.is_last(loser)
+}
+
+proof fn clearing_keeps_chances(position: Position, loser: Int, event: Event) {
+  require position.can_clear(), position.is_unwanted(loser)
+  decreases position.number(:hopeful)
+  claim position.eliminate(loser).chance(event) == position.cleared().chance(event)
+
+  next = position.eliminate(loser).transfer()
+  one_fewer(position, loser)
+  transfer_comes_next(position.eliminate(loser), event)
+  transfer_comes_next(position.cleared(), event)
+  transfer_comes_next(next.cleared(), event)
+  if next.candidates().first_where(each => next.is_unwanted(each)) is some(another) {
+    unwanted_are_last(next, another)
+    prove every each in next.last_placed() {
+      next.eliminate(each).chance(event) == next.cleared().chance(event)
+    } by {
+      clearing_keeps_chances(next, each, event)
+    }
+
+    ratio.average_of_equals(
+      next.chances_if_out(next.last_placed(), event),
+      next.cleared().chance(event),
+    )
+    unfold next.chance(event)
+  } else {
+    prove next.cleared().standings == next.standings
+    prove every paper in position.papers {
+      still_hopeful(still_hopeful(paper.ranking, next.standings), next.standings)
+        == still_hopeful(paper.ranking, next.standings)
+    } by {
+      strike_out_twice(paper.ranking, next.standings, next.standings)
+    }
+
+    prove next.cleared().transfer().papers == next.papers
+  }
+}
+
+pub proof fn clearing_settles_lot(position: Position, unwanted: Int, loser: Int) {
+  require position.can_clear(), position.is_unwanted(unwanted), position.may_lose(loser)
+  claim position.cleared().has_chances_of(position.eliminate(loser))
+
+  unwanted_are_last(position, unwanted)
+  prove every event: Event {
+    position.eliminate(loser).chance(event) == position.cleared().chance(event)
+  } by {
+    clearing_keeps_chances(position, loser, event)
+  }
+}
