@@ -22,7 +22,7 @@ pub data Tie { count: Frozen<Count>, branches: List<Branch>, odds: Odds }
 // The stop is where this count really is.
 spec fn stands_for(ties: [Tie], stop: Stop, count: Count) -> Bool {
   match stop {
-    :board(board) => count.next_step() == :finish(board)
+    :board(board) => count.next_step() returns _ and count.next_step() == :finish(board)
     :tie(id) => id < ties.size and ties[id].count.value == count
   }
 }
@@ -38,10 +38,12 @@ spec fn lists(ties: [Tie], stop: Stop, board: Board) -> Bool {
 // The tie has a branch for each tied candidate, which leads where the count does if they lose. It
 // lists all the boards of its branches.
 spec fn is_followed(ties: [Tie], tie: Tie) -> Bool {
-  tie.count.next_step() is :draw(tied)
+  tie.count.next_step() returns _
+    and tie.count.next_step() is :draw(tied)
     and tie.branches.size == tied.size
     and every at, branch in tie.branches {
       branch.loser == tied[at]
+        and after_lot(tie.count.value, branch.loser) returns _
         and stands_for(ties, branch.next, after_lot(tie.count.value, branch.loser))
         and covers(tie.odds, ties, branch.next)
     }
@@ -98,7 +100,15 @@ type Explorer { ties: List<Tie> = [], seen: Map<Frozen<Count>, TieId> = Map() }
   claim every count, id in @seen { stands_for(@ties, :tie(id), count.value) }
 
 fn until_first_stop(election: Election) -> Count {
+  claim result.position().has_chances_of(rules.start(election))
+
   var count = Count.start(election)
+  prove every event: Event {
+    count.position().chance(event) == rules.start(election).chance(event)
+  } by {
+    rules.like_chances(count.position(), rules.start(election), event)
+  }
+
   count.advance()
   count
 }
@@ -106,6 +116,11 @@ fn until_first_stop(election: Election) -> Count {
 pub fn follow(election: Election) -> Draws {
   claim terminates
   claim stands_for(result.ties, result.first, until_first_stop(election))
+
+  // The chances are exact: they're what following every draw, one by one, would give.
+  claim every event: Event {
+    reported(result.ties, result.first, event) == rules.start(election).chance(event)
+  }
 
   follow_from(until_first_stop(election))
 }
@@ -121,6 +136,11 @@ pub proof fn ballot_order_is_ignored(a: Election, b: Election) {
 // The count has to be at a draw or at its end.
 pub fn follow_from(take count: Count) -> Draws {
   claim stands_for(result.ties, result.first, old count)
+  claim every event: Event {
+    reported(result.ties, result.first, event) == (old count).position().chance(event)
+  } by {
+    odds_follow_rules(result, result.first, old count, event)
+  }
 
   var explorer = Explorer {}
   first = explorer.visit(Frozen.of(count))
@@ -130,6 +150,7 @@ pub fn follow_from(take count: Count) -> Draws {
 fn after_lot(count: Count, loser: Candidate) -> Count {
   proved require count.position().may_lose(loser)
   claim result.position().moves_left() < count.position().moves_left()
+  claim result.position().has_chances_of(count.position().eliminate(loser))
 
   var next = copy count
   next.lose_lot(loser)
@@ -158,6 +179,7 @@ fn Explorer.visit(edit self, count: Frozen<Count>) -> Stop {
     invariant branches.size == at
     invariant every done, branch in branches {
       branch.loser == tied[done]
+        and after_lot(count.value, branch.loser) returns _
         and stands_for(@ties, branch.next, after_lot(count.value, branch.loser))
     }
 

@@ -23,6 +23,21 @@ pub spec fn chance_in(odds: Odds, event: Event) -> Ratio {
   total(terms(odds.entry_list(), event))
 }
 
+// The chance that's listed for a board is the one that the claims speak of.
+pub proof fn chance_of_board(odds: Odds, board: Board) {
+  claim chance_in(odds, :board(board)) == (odds.get(board)?.exact() else zero())
+
+  entries = terms(odds.entry_list(), :board(board))
+  unfold chance_in(odds, :board(board))
+  if odds.position(board) is some(at) {
+    ratio.total_without(entries, at)
+    ratio.total_of_zeros(entries.without(at))
+    ratio.zero_adds_nothing(entries[at])
+  } else {
+    ratio.total_of_zeros(entries)
+  }
+}
+
 pub fn certainty_of(board: Board) -> Odds {
   claim every event: Event { chance_in(result, event) == event.given(board) }
   claim result.size == 1 and result.has(board)

@@ -46,3 +46,26 @@ proof fn odds_add_up(draws: Draws, stop: Stop) {
     ratio.average_of_equals(after_each(draws.ties, branches, :any_board), ratio.one())
   }
 }
+
+// At every stop, and not just the first, the odds are those that the rules give.
+pub proof fn odds_follow_rules(draws: Draws, stop: Stop, count: Count, event: Event) {
+  require stands_for(draws.ties, stop, count)
+  decreases stop.rank()
+  claim reported(draws.ties, stop, event) == count.position().chance(event)
+
+  position = count.position()
+  unfold position.chance(event)
+  if stop is :tie(id) {
+    tie = draws.ties[id]
+    prove is_followed(draws.ties, tie)
+    tie_is_average(draws, id, event)
+    prove every branch in tie.branches {
+      reported(draws.ties, branch.next, event) == position.eliminate(branch.loser).chance(event)
+    } by {
+      odds_follow_rules(draws, branch.next, after_lot(count, branch.loser), event)
+    }
+
+    prove after_each(draws.ties, tie.branches, event)
+      == position.chances_if_out(position.last_placed(), event)
+  }
+}

@@ -125,6 +125,14 @@ pub proof fn total_grows(before: [Ratio], at: Int, extra: Ratio) {
   plus_in_any_order(total(before.without(at)), before[at], extra)
 }
 
+pub proof fn total_of_zeros(ratios: [Ratio]) {
+  require every each in ratios { each == zero() }
+  claim total(ratios) == zero()
+
+  total_of_equals(ratios, zero())
+  zero().is_ratio(zero().top * ratios.size, zero().bottom)
+}
+
 proof fn total_of_equals(ratios: [Ratio], each: Ratio) {
   require every other in ratios { other == each }
   decreases ratios.size
