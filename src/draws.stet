@@ -2,7 +2,7 @@
 import ./count { Count }
 import ./election { Board, Candidate, Election, sorting_forgets_order }
 import ./fraction { Fraction }
-import ./odds { Odds, add_share, certainty_of, chance_in }
+import ./odds { Odds, add_share, certainty_of, chance_in, equal_odds, only_board }
 import ./ratio { Ratio, average, total }
 import ./rules { Event }
 
@@ -253,6 +253,14 @@ pub fn Draws.verdict(self, id: TieId) -> Verdict {
       == every branch in @ties[id].branches { @odds(branch.next) == @ties[id].odds }
   }
 
+  claim every branch in @ties[id].branches {
+    every event: Event {
+      result != :neutral or reported(@ties, branch.next, event) == chance_in(@ties[id].odds, event)
+    }
+  } by {
+    if result == :neutral { equal_odds(@odds(branch.next), @ties[id].odds, event) }
+  }
+
   tie = @ties[id]
   if tie.odds.size == 1 { return :harmless }
   if tie.branches.all(branch => @odds(branch.next) == tie.odds) { :neutral } else { :decisive }
@@ -324,4 +332,25 @@ pub proof fn harmless_means_one_board(draws: Draws, id: TieId, one: Ending, othe
 
   no_board_is_missed(draws, :tie(id), draws.ties[id].count.value, one.losers, one.board)
   no_board_is_missed(draws, :tie(id), draws.ties[id].count.value, other.losers, other.board)
+}
+
+// Whoever is made to lose a lot that has no witnesses, every board and every candidate keeps the
+// chance that the rules gave it.
+pub proof fn rigging_gains_nothing(draws: Draws, id: TieId, loser: Int, event: Event) {
+  require id < draws.ties.size, draws.verdict(id) returns _, draws.verdict(id) != :decisive
+
+  spec position = draws.ties[id].count.position()
+
+  require position.may_lose(loser)
+
+  claim position.eliminate(loser).chance(event) == position.chance(event)
+
+  tie = draws.ties[id]
+  prove is_followed(draws.ties, tie)
+  odds_follow_rules(draws, :tie(id), tie.count.value, event)
+  if position.last_placed().find(loser) is some(at) {
+    branch = tie.branches[at]
+    branch_keeps_odds(draws, id, at, event)
+    odds_follow_rules(draws, branch.next, after_lot(tie.count.value, branch.loser), event)
+  }
 }

@@ -69,3 +69,21 @@ pub proof fn odds_follow_rules(draws: Draws, stop: Stop, count: Count, event: Ev
       == position.chances_if_out(position.last_placed(), event)
   }
 }
+
+proof fn branch_keeps_odds(draws: Draws, id: TieId, at: Int, event: Event) {
+  require id < draws.ties.size, 0 <= at < draws.ties[id].branches.size
+  require draws.verdict(id) returns _, draws.verdict(id) != :decisive
+
+  spec tie = draws.ties[id]
+  spec next = tie.branches[at].next
+  claim reported(draws.ties, next, event) == chance_in(tie.odds, event)
+
+  prove is_followed(draws.ties, tie)
+  if tie.odds.size == 1 {
+    board = tie.odds.key_at(0)
+    odds_add_up(draws, :tie(id))
+    odds_add_up(draws, next)
+    only_board(tie.odds, board, event)
+    if next is :tie(later) { only_board(draws.ties[later].odds, board, event) }
+  }
+}

@@ -55,3 +55,32 @@ proof fn entry_grows(before: Odds, after: Odds, board: Board, extra: Ratio, even
     prove terms(after.entry_list(), event) == was + [term]
   }
 }
+
+pub proof fn equal_odds(a: Odds, b: Odds, event: Event) {
+  require a == b
+  claim chance_in(a, event) == chance_in(b, event)
+
+  permutation_of_equal_maps(a, b)
+  permutation_map(
+    a.entry_list(),
+    b.entry_list(),
+    entry => if_it_happens(event, entry.key, entry.value.exact()),
+  )
+  ratio.total_in_any_order(terms(a.entry_list(), event), terms(b.entry_list(), event))
+  unfold chance_in(a, event)
+  unfold chance_in(b, event)
+}
+
+pub proof fn only_board(odds: Odds, board: Board, event: Event) {
+  require every listed, _ in odds { listed == board }
+  require chance_in(odds, :any_board) == one()
+  claim chance_in(odds, event) == event.given(board)
+
+  unfold chance_in(odds, event)
+  unfold chance_in(odds, :any_board)
+  if event.happens_with(board) {
+    prove terms(odds.entry_list(), event) == terms(odds.entry_list(), :any_board)
+  } else {
+    ratio.total_of_zeros(terms(odds.entry_list(), event))
+  }
+}

@@ -125,6 +125,18 @@ pub proof fn total_grows(before: [Ratio], at: Int, extra: Ratio) {
   plus_in_any_order(total(before.without(at)), before[at], extra)
 }
 
+pub proof fn total_in_any_order(a: [Ratio], b: [Ratio]) {
+  require is_permutation(a, b)
+  decreases a.size
+  claim total(a) == total(b)
+
+  if a.size > 0 and b.find(a[0]) is some(at) {
+    total_without(a, 0)
+    total_without(b, at)
+    total_in_any_order(a.without(0), b.without(at))
+  }
+}
+
 pub proof fn total_of_zeros(ratios: [Ratio]) {
   require every each in ratios { each == zero() }
   claim total(ratios) == zero()
