@@ -2,7 +2,7 @@
 import ./count { Count }
 import ./election { Board, Candidate, Election, sorting_forgets_order }
 import ./fraction { Fraction }
-import ./odds { Odds, add_share, certainty_of, chance_in, equal_odds, only_board }
+import ./odds { Odds, add_share, certainty_of, chance_in, chance_of_board, equal_odds, only_board }
 import ./ratio { Ratio, average, total }
 import ./rules { Event }
 
@@ -280,54 +280,30 @@ pub fn Draws.tie_chances(self) -> List<Fraction> {
   chances
 }
 
-// The count ends in this board if these candidates lose its lots, in this order.
-spec fn ends_in(count: Count, losers: [Candidate], board: Board) -> Bool {
-  decreases losers.size
-
-  count.next_step() returns _ and match count.next_step() {
-    :finish(found) => losers.size == 0 and found == board
-    :draw(tied) => losers.size > 0
-      and tied.has(losers[0])
-      and after_lot(count, losers[0]) returns _
-      and ends_in(after_lot(count, losers[0]), losers[1..], board)
-    :elect(_) | :transfer | :eliminate(_) => false
-  }
-}
+// One way to finish a count by the rules: who goes out, in order, and the board that results.
+pub spec data Ending { losers: List<Int>, board: Board }
 
 // However the lots fall, the board is one that was listed.
 pub proof fn no_board_is_missed(
   draws: Draws,
   stop: Stop,
   count: Count,
-  losers: [Candidate],
+  losers: [Int],
   board: Board,
 ) {
-  require stands_for(draws.ties, stop, count), ends_in(count, losers, board)
-  decreases losers.size
+  require stands_for(draws.ties, stop, count), count.position().ends_in(losers, board)
   claim lists(draws.ties, stop, board)
 
-  if stop is :tie(id) {
-    tie = draws.ties[id]
-    prove is_followed(draws.ties, tie)
-    if count.next_step() is :draw(tied) and tied.find(losers[0]) is some(at) {
-      no_board_is_missed(
-        draws,
-        tie.branches[at].next,
-        after_lot(count, losers[0]),
-        losers[1..],
-        board,
-      )
-    }
-  }
+  rules.every_ending_has_a_chance(count.position(), losers, board)
+  odds_follow_rules(draws, stop, count, :board(board))
+  if stop is :tie(id) { chance_of_board(draws.ties[id].odds, board) }
 }
-
-pub spec data Ending { losers: List<Candidate>, board: Board }
 
 // Any two ways of settling a harmless tie, and the ties after it, end in the same board.
 pub proof fn harmless_means_one_board(draws: Draws, id: TieId, one: Ending, other: Ending) {
   require id < draws.ties.size, draws.verdict(id) == :harmless
-  require ends_in(draws.ties[id].count.value, one.losers, one.board)
-  require ends_in(draws.ties[id].count.value, other.losers, other.board)
+  require draws.ties[id].count.position().ends_in(one.losers, one.board)
+  require draws.ties[id].count.position().ends_in(other.losers, other.board)
   claim one.board == other.board
 
   no_board_is_missed(draws, :tie(id), draws.ties[id].count.value, one.losers, one.board)

@@ -204,3 +204,18 @@ pub spec fn Position.chances_if_out(self, losers: [Int], event: Event) -> [Ratio
 pub spec fn Position.has_chances_of(self, other: Position) -> Bool {
   every event: Event { @chance(event) == other.chance(event) }
 }
+
+// The count ends in this board if these candidates go out, one at a time and in this order.
+pub spec fn Position.ends_in(self, losers: [Int], board: [Int]) -> Bool {
+  opaque
+
+  decreases @moves_left()
+
+  match @next_move() {
+    :finish => losers.size == 0 and @board() == board
+    :elect(winner) => @elect(winner).ends_in(losers, board)
+    :transfer => @transfer().ends_in(losers, board)
+    :eliminate_one_of(last) =>
+      losers.size > 0 and last.has(losers[0]) and @eliminate(losers[0]).ends_in(losers[1..], board)
+  }
+}

@@ -174,3 +174,13 @@ pub proof fn average_of_equals(ratios: [Ratio], each: Ratio) {
   ratio_over(each.top * ratios.size, each.bottom, ratios.size)
   each.is_ratio(each.top * ratios.size, each.bottom * ratios.size)
 }
+
+pub proof fn average_is_positive(ratios: [Ratio], at: Int) {
+  require 0 <= at < ratios.size, ratios[at].top > 0
+  claim average(ratios).top > 0
+
+  total_without(ratios, at)
+  unfold total(ratios.without(at)).plus(ratios[at])
+  prove total(ratios).top > 0
+  unfold total(ratios).over(ratios.size)
+}

@@ -213,3 +213,24 @@ pub proof fn forced_move_keeps_chances(before: Position, after: Position) {
     }
   }
 }
+
+pub proof fn every_ending_has_a_chance(position: Position, losers: [Int], board: [Int]) {
+  require position.ends_in(losers, board)
+  decreases position.moves_left()
+  claim position.chance(:board(board)).top > 0
+
+  unfold position.ends_in(losers, board)
+  unfold position.chance(:board(board))
+  if position.next_move() is :elect(winner) {
+    every_ending_has_a_chance(position.elect(winner), losers, board)
+  }
+
+  if position.next_move() is :transfer {
+    every_ending_has_a_chance(position.transfer(), losers, board)
+  }
+
+  if position.next_move() is :eliminate_one_of(last) and last.find(losers[0]) is some(at) {
+    every_ending_has_a_chance(position.eliminate(losers[0]), losers[1..], board)
+    ratio.average_is_positive(position.chances_if_out(last, :board(board)), at)
+  }
+}
