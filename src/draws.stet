@@ -101,6 +101,7 @@ type Explorer { ties: List<Tie> = [], seen: Map<Frozen<Count>, TieId> = Map() }
 
 fn until_first_stop(election: Election) -> Count {
   claim result.position().has_chances_of(rules.start(election))
+  claim result.position().is_at_stop()
 
   var count = Count.start(election)
   prove every event: Event {
@@ -115,6 +116,7 @@ fn until_first_stop(election: Election) -> Count {
 
 pub fn follow(election: Election) -> Draws {
   claim terminates
+  claim never panics except ["deep recursion", fraction.divide_exactly, prelude.Slice.sum]
   claim stands_for(result.ties, result.first, until_first_stop(election))
 
   // The chances are exact: they're what following every draw, one by one, would give.
@@ -133,8 +135,8 @@ pub proof fn ballot_order_is_ignored(a: Election, b: Election) {
   sorting_forgets_order(a, b)
 }
 
-// The count has to be at a draw or at its end.
 pub fn follow_from(take count: Count) -> Draws {
+  proved require count.position().is_at_stop()
   claim stands_for(result.ties, result.first, old count)
   claim every event: Event {
     reported(result.ties, result.first, event) == (old count).position().chance(event)
@@ -151,6 +153,7 @@ fn after_lot(count: Count, loser: Candidate) -> Count {
   proved require count.position().may_lose(loser)
   claim result.position().moves_left() < count.position().moves_left()
   claim result.position().has_chances_of(count.position().eliminate(loser))
+  claim result.position().is_at_stop()
 
   var next = copy count
   next.lose_lot(loser)
@@ -159,6 +162,7 @@ fn after_lot(count: Count, loser: Candidate) -> Count {
 }
 
 fn Explorer.visit(edit self, count: Frozen<Count>) -> Stop {
+  proved require count.position().is_at_stop()
   decreases count.position().moves_left()
   claim stands_for(@ties, result, count.value)
   claim @ties.size >= (old @ties).size
@@ -207,6 +211,7 @@ fn odds_at(ties: [Tie], stop: Stop) -> Odds {
 
 // The lot is fair, so each branch has the same weight.
 fn average_odds(ties: [Tie], branches: [Branch]) -> Odds {
+  proved require every branch in branches { branch.next.is_among(ties) }
   claim every branch in branches { covers(result, ties, branch.next) }
   claim every event: Event {
     chance_in(result, event) == average(after_each(ties, branches, event))

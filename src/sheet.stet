@@ -48,6 +48,8 @@ fn find_loser(election: Election, tied: [Candidate], name: Str) -> Candidate {
 }
 
 fn advice(count: Count) -> Text {
+  proved require count.position().is_at_stop()
+
   followed = draws.follow_from(count)
   :tie(id) = followed.first else panic("the count is at a tie")
   match followed.verdict(id) {
