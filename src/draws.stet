@@ -36,16 +36,19 @@ spec fn lists(ties: [Tie], stop: Stop, board: Board) -> Bool {
 }
 
 // The tie has a branch for each tied candidate, which leads where the count does if they lose. It
-// lists all the boards of its branches.
+// lists all the boards of its branches, and no others.
 spec fn is_followed(ties: [Tie], tie: Tie) -> Bool {
   tie.count.next_step() returns _
     and tie.count.next_step() is :draw(tied)
     and tie.branches.size == tied.size
-    and every at, branch in tie.branches {
+    and (every at, branch in tie.branches {
       branch.loser == tied[at]
         and after_lot(tie.count.value, branch.loser) returns _
         and stands_for(ties, branch.next, after_lot(tie.count.value, branch.loser))
         and covers(tie.odds, ties, branch.next)
+    })
+    and every board, _ in tie.odds {
+      any branch in tie.branches { lists(ties, branch.next, board) }
     }
 }
 
@@ -101,6 +104,7 @@ type Explorer { ties: List<Tie> = [], seen: Map<Frozen<Count>, TieId> = Map() }
 
 fn until_first_stop(election: Election) -> Count {
   claim result.position().has_chances_of(rules.start(election))
+  claim result.seats == election.seats
   claim result.position().is_at_stop()
 
   var count = Count.start(election)
@@ -153,6 +157,7 @@ fn after_lot(count: Count, loser: Candidate) -> Count {
   proved require count.position().may_lose(loser)
   claim result.position().moves_left() < count.position().moves_left()
   claim result.position().has_chances_of(count.position().eliminate(loser))
+  claim result.seats == count.seats
   claim result.position().is_at_stop()
 
   var next = copy count
@@ -213,6 +218,10 @@ fn odds_at(ties: [Tie], stop: Stop) -> Odds {
 fn average_odds(ties: [Tie], branches: [Branch]) -> Odds {
   proved require every branch in branches { branch.next.is_among(ties) }
   claim every branch in branches { covers(result, ties, branch.next) }
+  claim every board, _ in result {
+    any branch in branches { lists(ties, branch.next, board) }
+  }
+
   claim every event: Event {
     chance_in(result, event) == average(after_each(ties, branches, event))
   }
@@ -302,6 +311,22 @@ pub proof fn no_board_is_missed(
   rules.every_ending_has_a_chance(count.position(), losers, board)
   odds_follow_rules(draws, stop, count, :board(board))
   if stop is :tie(id) { chance_of_board(draws.ties[id].odds, board) }
+}
+
+// Each board that's listed has a different candidate in each of the seats.
+pub proof fn boards_fill_the_seats(draws: Draws, stop: Stop, count: Count, board: Board) {
+  require stands_for(draws.ties, stop, count), lists(draws.ties, stop, board)
+  decreases stop.rank()
+  claim board.size == count.seats and every at in 1..board.size { board[at - 1] < board[at] }
+
+  if stop is :tie(id) {
+    tie = draws.ties[id]
+    prove is_followed(draws.ties, tie)
+    tie_is_average(draws, id, :any_board)
+    if tie.branches.first_where(branch => lists(draws.ties, branch.next, board)) is some(branch) {
+      boards_fill_the_seats(draws, branch.next, after_lot(count, branch.loser), board)
+    }
+  }
 }
 
 // Any two ways of settling a harmless tie, and the ties after it, end in the same board.
