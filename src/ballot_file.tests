@@ -34,6 +34,13 @@ test "a ballot that can't be read stops the count" {
   expect refusal(concat(["candidates: Ada\n", [0xff]])) == "line 2: the line isn't UTF-8"
 }
 
+test "a comment can't hide ballots behind an odd line break" {
+  line_break = each("\r", "\u{85}", "\u{2028}", "\u{2029}")
+  expect refusal("candidates: A, B\nA\n# second box{line_break}B{line_break}B{line_break}")
+    == "line 3: the line is broken by a lone carriage return or a Unicode line separator"
+  expect refusal("candidates: A, B\r\n# first box\r\nA\r\n") == "accepted"
+}
+
 test "the candidates come first, with names that a ballot can use" {
   expect refusal(each("Ada > Bo", "2: Ada")).starts_with("line 1: expected the candidates first")
   expect refusal("candidates: Ada, ADA") == "line 1: \"ADA\" is named twice"
