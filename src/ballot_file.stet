@@ -104,6 +104,16 @@ fn is_odd_line_break(c: Char) -> Bool { c is '\r' | '\u{85}' | '\u{2028}' | '\u{
 type Contents { names: List<Text> = [], ballots: List<Ballot> = [], cast: Int = 0 }
 
 fn Contents.add_line(edit self, bytes: [u8]) {
+  // Once the candidates are known, a line is refused, is blank or a comment, or adds one ballot.
+  claim if succeeds and (old @names).size > 0 {
+    bytes.utf8() is some(text)
+      and if unicode.trim(text).size == 0 or unicode.trim(text)[0] == '#' {
+        @ballots == old @ballots
+      } else {
+        @ballots.size == (old @ballots).size + 1 and (old @ballots).is_prefix_of(@ballots)
+      }
+  }
+
   line = unicode.trim(bytes.utf8() else fail Mistake.not_utf8)
   if line.chars.any(c => is_odd_line_break(c)) { fail Mistake.odd_line_break }
   if line.is_empty() or line.starts_with("#") { return }

@@ -1,3 +1,5 @@
+import ./samples { Sketch }
+
 fn refusal(file: [u8], seats: Positive = 1) -> Text {
   _ = parse(file, seats) catch problem { return problem.message() }
   "accepted"
@@ -14,6 +16,39 @@ test "reads names, rankings and copies" {
 test "case, spacing, line endings and how an accent was typed don't matter" {
   election = parse("\u{feff}Candidates : Zo\u{eb},Bo\r\n\t2 :\u{a0}bo >  ZOE\u{308} \r\n", 1)
   expect election.ballots == [Ballot { ranking: [1, 0], copies: 2 }]
+}
+
+test "every ballot is read as it was written" (sketch: Sketch, style: u8) {
+  election = sketch.election()
+  var lines: List<Text> = ["candidates: {election.names.join(", ")}"]
+  for at, ballot in election.ballots {
+    lines.extend(["", "# 2: C0", " "][..(style + at) % 4].map(filler => "{filler}"))
+    ranking = ballot.ranking.map(candidate => election.names[candidate]).join(" > ")
+    lines.push(if ballot.copies == 1 { ranking } else { "{ballot.copies}: {ranking}" })
+  }
+
+  expect parse(lines.join(each("\n", "\r\n")), election.seats) == election
+}
+
+test "one unreadable line stops the count, wherever it is" {
+  var lines: List<Text> = ["candidates: Ada, Bo", "Ada", "# box 2", "", "2: Bo > Ada"]
+  at = each(1..=5)
+  lines.insert(
+    at,
+    each(
+      "Ad",
+      "Adam",
+      "Ada Bo",
+      "Ada >",
+      "> Ada",
+      "Ada # box 2",
+      "2 Ada",
+      "1.5: Ada",
+      ": Ada",
+      "2: 3: Ada",
+    ),
+  )
+  expect refusal(lines.join("\n")).starts_with("line {at + 1}: ")
 }
 
 test "a ballot that can't be read stops the count" {
