@@ -274,12 +274,9 @@ fn last_placed(hopefuls: [Candidate], held: [Nat]) -> List<Candidate> {
   var last = List<Candidate>()
   for at, candidate in hopefuls {
     invariant at == 0 or (last.size > 0 and last == level_with(last[0], hopefuls[..at], held))
-    invariant at > 0 or last.size == 0
     invariant every one in hopefuls[..at] { held[last[0]].value() <= held[one].value() }
 
     order = if last.is_empty() { 0 } else { held[candidate].compare(held[last[0]]) }
-    proof if order < 0 { prove level_with(candidate, hopefuls[..at], held).size == 0 }
-
     if order < 0 { last.clear() }
     if order <= 0 { last.push(candidate) }
   }
@@ -514,8 +511,6 @@ fn Count.use_largest_unit(edit self) {
   prove worth(@piles) == left * @scale.value()
   @piles = divided(@piles, common)
   @scale = divide_exactly(@scale, common)
-  prove worth(@piles) * common.value() == left * @scale.value() * common.value()
-  prove worth(@piles) == left * @scale.value()
 }
 
 fn divided(piles: [Pile], divisor: Nat) -> List<Pile> {
@@ -547,7 +542,7 @@ pub fn Count.advance(edit self) {
   claim @position().moves_left() <= (old self).position().moves_left()
 
   loop {
-    invariant @position().moves_left() <= (old self).position().moves_left()
+    // No move that's forced changes a chance.
     invariant @position().has_chances_of((old self).position())
     decreases @position().moves_left()
 

@@ -197,10 +197,11 @@ fn Explorer.visit(edit self, count: Frozen<Count>) -> Stop {
 
   id = @ties.size
   odds = average_odds(@ties, branches)
+  tie = Tie { count, branches, odds }
   spec earlier = @ties
-  @ties.push(Tie { count, branches, odds })
+  proof new_tie_is_averaged(earlier, tie)
+  @ties.push(tie)
   prove every older in 0..=id { identical(@ties[..older], earlier[..older]) }
-  prove is_averaged(earlier, @ties[id])
   @seen[count] = id
   :tie(id)
 }
@@ -343,10 +344,9 @@ pub proof fn harmless_means_one_board(draws: Draws, id: TieId, one: Ending, othe
 // Whoever is made to lose a lot that has no witnesses, every board and every candidate keeps the
 // chance that the rules gave it.
 pub proof fn rigging_gains_nothing(draws: Draws, id: TieId, loser: Int, event: Event) {
-  require id < draws.ties.size, draws.verdict(id) returns _, draws.verdict(id) != :decisive
-
   spec position = draws.ties[id].count.position()
 
+  require id < draws.ties.size, draws.verdict(id) returns _, draws.verdict(id) != :decisive
   require position.may_lose(loser)
 
   claim position.eliminate(loser).chance(event) == position.chance(event)

@@ -46,6 +46,11 @@ pub spec fn Position.votes(self, candidate: Int) -> Int {
   @papers.sum(paper => if paper.is_with(candidate) { paper.value } else { 0 })
 }
 
+// The rules don't treat such a candidate specially, but the code takes a shortcut with them.
+pub spec fn Position.is_unwanted(self, candidate: Int) -> Bool {
+  @is_hopeful(candidate) and @votes(candidate) == 0
+}
+
 pub spec fn Position.number(self, standing: Standing) -> Int {
   @standings.count(each => each == standing)
 }

@@ -1,10 +1,6 @@
 // Why candidates with no votes can go out together, though the rules draw among them one by one.
 part of rules
 
-pub spec fn Position.is_unwanted(self, candidate: Int) -> Bool {
-  @is_hopeful(candidate) and @votes(candidate) == 0
-}
-
 // All the hopefuls who have no votes are out.
 pub spec fn Position.cleared(self) -> Position {
   standings = @candidates()
@@ -40,10 +36,6 @@ proof fn transfer_comes_next(position: Position, event: Event) {
   claim position.chance(event) == position.transfer().chance(event)
 
   prove position.first_with_quota() is none
-  prove position.board() == position.transfer().board()
-
-  unfold position.chance(event)
-  unfold position.transfer().chance(event)
 }
 
 proof fn no_paper_exceeds_votes(position: Position, candidate: Int) {
@@ -59,19 +51,8 @@ proof fn nothing_moves(position: Position, loser: Int, candidate: Int) {
   claim position.eliminate(loser).transfer().votes(candidate) == position.votes(candidate)
 
   standings = position.eliminate(loser).standings
-  no_paper_exceeds_votes(position, loser)
   prove every paper in position.papers {
     paper.value == 0 or still_hopeful(paper.ranking, standings).first() == paper.ranking.first()
-  } by {
-    keeps_first(paper.ranking, standings)
-  }
-}
-
-proof fn keeps_first(ranking: Ranking, standings: [Standing]) {
-  spec rest = still_hopeful(ranking, standings)
-  claim rest.size == 0 or standings.get(rest[0]) == :hopeful
-  claim if ranking.size == 0 or standings.get(ranking[0]) == :hopeful {
-    rest.first() == ranking.first()
   }
 }
 
@@ -100,8 +81,6 @@ proof fn one_fewer(position: Position, loser: Int) {
   } by {
     strike_out_twice(paper.ranking, next.standings, position.cleared().standings)
   }
-
-  prove next.cleared().transfer().papers == position.cleared().transfer().papers
 }
 
 proof fn unwanted_are_last(position: Position, loser: Int) {
@@ -142,17 +121,8 @@ proof fn clearing_keeps_chances(position: Position, loser: Int, event: Event) {
       next.chances_if_out(next.last_placed(), event),
       next.cleared().chance(event),
     )
-    unfold next.chance(event)
   } else {
     prove next.cleared().standings == next.standings
-    prove every paper in position.papers {
-      still_hopeful(still_hopeful(paper.ranking, next.standings), next.standings)
-        == still_hopeful(paper.ranking, next.standings)
-    } by {
-      strike_out_twice(paper.ranking, next.standings, next.standings)
-    }
-
-    prove next.cleared().transfer().papers == next.papers
   }
 }
 

@@ -8,8 +8,16 @@ proof fn one_more_branch(ties: [Tie], branches: [Branch], at: Int, event: Event)
       .plus(reported(ties, branches[at].next, event).over(branches.size))
 
   done = after_each(ties, branches[..at], event)
-  prove after_each(ties, branches[..at + 1], event)[..at] == done
   ratio.over_distributes(total(done), reported(ties, branches[at].next, event), branches.size)
+}
+
+proof fn new_tie_is_averaged(earlier: [Tie], tie: Tie) {
+  require tie.branches.size > 0, every branch in tie.branches { branch.next.is_among(earlier) }
+  require every event: Event {
+    chance_in(tie.odds, event) == average(after_each(earlier, tie.branches, event))
+  }
+
+  claim is_averaged(earlier, tie)
 }
 
 // Orders the stops, so that each branch leads to a lower one.
@@ -26,8 +34,6 @@ proof fn tie_is_average(draws: Draws, id: TieId, event: Event) {
 
   tie = draws.ties[id]
   unfold is_averaged(draws.ties[..id], tie)
-  prove after_each(draws.ties[..id], tie.branches, event)
-    == after_each(draws.ties, tie.branches, event)
 }
 
 proof fn odds_add_up(draws: Draws, stop: Stop) {
@@ -54,7 +60,6 @@ pub proof fn odds_follow_rules(draws: Draws, stop: Stop, count: Count, event: Ev
   claim reported(draws.ties, stop, event) == count.position().chance(event)
 
   position = count.position()
-  unfold position.chance(event)
   if stop is :tie(id) {
     tie = draws.ties[id]
     prove is_followed(draws.ties, tie)

@@ -2,17 +2,12 @@ part of odds
 
 proof fn one_board_alone() {
   claim zero().plus(zero()) == zero() and zero().plus(one()) == one()
-
-  ratio.zero_adds_nothing(zero())
-  ratio.zero_adds_nothing(one())
 }
 
 proof fn one_more_term(entries: [MapEntry<Board, Fraction>], at: Int, event: Event) {
   require 0 <= at < entries.size
   claim total(terms(entries[..at + 1], event)) == total(terms(entries[..at], event))
     .plus(if_it_happens(event, entries[at].key, entries[at].value.exact()))
-
-  prove terms(entries[..at + 1], event)[..at] == terms(entries[..at], event)
 }
 
 proof fn one_more_share(
@@ -30,7 +25,6 @@ proof fn one_more_share(
 
   done = total(terms(entries[..at], event))
   term = if_it_happens(event, entries[at].key, entries[at].value.exact())
-  one_more_term(entries, at, event)
   ratio.zero_has_no_parts(parts)
   ratio.over_distributes(done, term, parts)
   ratio.plus_in_any_order(base, done.over(parts), term.over(parts))
@@ -67,8 +61,6 @@ pub proof fn equal_odds(a: Odds, b: Odds, event: Event) {
     entry => if_it_happens(event, entry.key, entry.value.exact()),
   )
   ratio.total_in_any_order(terms(a.entry_list(), event), terms(b.entry_list(), event))
-  unfold chance_in(a, event)
-  unfold chance_in(b, event)
 }
 
 pub proof fn only_board(odds: Odds, board: Board, event: Event) {
@@ -78,9 +70,5 @@ pub proof fn only_board(odds: Odds, board: Board, event: Event) {
 
   unfold chance_in(odds, event)
   unfold chance_in(odds, :any_board)
-  if event.happens_with(board) {
-    prove terms(odds.entry_list(), event) == terms(odds.entry_list(), :any_board)
-  } else {
-    ratio.total_of_zeros(terms(odds.entry_list(), event))
-  }
+  if not event.happens_with(board) { ratio.total_of_zeros(terms(odds.entry_list(), event)) }
 }

@@ -5,13 +5,7 @@ proof fn same_lowest_terms(a: Int, b: Int, c: Int, d: Int) {
   decreases b
   claim lowest_terms(a, b) == lowest_terms(c, d)
 
-  prove a / b * d <= c
-  prove c < (a / b + 1) * d
-
   division_is_unique(c, d, a / b, c - a / b * d)
-  prove a % b * d == c % d * b
-  unfold lowest_terms(a, b)
-  unfold lowest_terms(c, d)
   if a % b != 0 { same_lowest_terms(b, a % b, d, c % d) }
 }
 
@@ -20,7 +14,6 @@ pub proof fn Ratio.is_ratio(self, top: Int, bottom: Int) {
   claim self == ratio(top, bottom)
 
   same_lowest_terms(@top, @bottom, top, bottom)
-  unfold ratio(top, bottom)
 }
 
 pub proof fn same_ratio(a: Int, b: Int, c: Int, d: Int) {
@@ -28,8 +21,6 @@ pub proof fn same_ratio(a: Int, b: Int, c: Int, d: Int) {
   claim ratio(a, b) == ratio(c, d)
 
   same_lowest_terms(a, b, c, d)
-  unfold ratio(a, b)
-  unfold ratio(c, d)
 }
 
 pub proof fn ratio_plus(a: Int, b: Int, c: Int, d: Int) {
@@ -38,9 +29,6 @@ pub proof fn ratio_plus(a: Int, b: Int, c: Int, d: Int) {
 
   x = ratio(a, b)
   y = ratio(c, d)
-  unfold x.plus(y)
-  prove x.top * b * (y.bottom * d) == a * x.bottom * (y.bottom * d)
-  prove y.top * d * (x.bottom * b) == c * y.bottom * (x.bottom * b)
   same_ratio(x.top * y.bottom + y.top * x.bottom, x.bottom * y.bottom, a * d + c * b, b * d)
 }
 
@@ -49,24 +37,14 @@ pub proof fn ratio_over(a: Int, b: Int, parts: Int) {
   claim ratio(a, b).over(parts) == ratio(a, b * parts)
 
   x = ratio(a, b)
-  unfold x.over(parts)
   same_ratio(x.top, x.bottom * parts, a, b * parts)
 }
 
-pub proof fn zero_adds_nothing(a: Ratio) {
-  claim a.plus(zero()) == a and zero().plus(a) == a
-
-  a.is_ratio(a.top, a.bottom)
-  ratio_plus(a.top, a.bottom, 0, 1)
-  ratio_plus(0, 1, a.top, a.bottom)
-}
+pub proof fn zero_adds_nothing(a: Ratio) { claim a.plus(zero()) == a and zero().plus(a) == a }
 
 pub proof fn zero_has_no_parts(parts: Int) {
   require parts > 0
   claim zero().over(parts) == zero()
-
-  ratio_over(0, 1, parts)
-  same_ratio(0, parts, 0, 1)
 }
 
 pub proof fn plus_in_any_order(a: Ratio, b: Ratio, c: Ratio) {
@@ -76,9 +54,6 @@ pub proof fn plus_in_any_order(a: Ratio, b: Ratio, c: Ratio) {
   a.is_ratio(a.top, a.bottom)
   b.is_ratio(b.top, b.bottom)
   c.is_ratio(c.top, c.bottom)
-  unfold a.plus(b)
-  unfold a.plus(c)
-  unfold b.plus(c)
   ratio_plus(a.top * b.bottom + b.top * a.bottom, a.bottom * b.bottom, c.top, c.bottom)
   ratio_plus(a.top * c.bottom + c.top * a.bottom, a.bottom * c.bottom, b.top, b.bottom)
   ratio_plus(a.top, a.bottom, b.top * c.bottom + c.top * b.bottom, b.bottom * c.bottom)
@@ -90,9 +65,6 @@ pub proof fn over_distributes(a: Ratio, b: Ratio, parts: Int) {
 
   top = a.top * b.bottom + b.top * a.bottom
   bottom = a.bottom * b.bottom
-  unfold a.plus(b)
-  unfold a.over(parts)
-  unfold b.over(parts)
   ratio_over(top, bottom, parts)
   ratio_plus(a.top, a.bottom * parts, b.top, b.bottom * parts)
   same_ratio(top, bottom * parts, top * parts, bottom * parts * parts)
@@ -106,10 +78,7 @@ pub proof fn total_without(ratios: [Ratio], at: Int) {
   last = ratios.size - 1
   if at < last {
     total_without(ratios[..last], at)
-    prove ratios.without(at)[..last - 1] == ratios[..last].without(at)
     plus_in_any_order(total(ratios[..last].without(at)), ratios[at], ratios[last])
-  } else {
-    prove ratios.without(at) == ratios[..last]
   }
 }
 
@@ -119,9 +88,7 @@ pub proof fn total_grows(before: [Ratio], at: Int, extra: Ratio) {
   claim total(before.with_item_at(at, before[at].plus(extra))) == total(before).plus(extra)
 
   after = before.with_item_at(at, before[at].plus(extra))
-  total_without(before, at)
   total_without(after, at)
-  prove after.without(at) == before.without(at)
   plus_in_any_order(total(before.without(at)), before[at], extra)
 }
 
@@ -132,7 +99,6 @@ pub proof fn total_in_any_order(a: [Ratio], b: [Ratio]) {
 
   if a.size > 0 and b.find(a[0]) is some(at) {
     total_without(a, 0)
-    total_without(b, at)
     total_in_any_order(a.without(0), b.without(at))
   }
 }
@@ -140,9 +106,6 @@ pub proof fn total_in_any_order(a: [Ratio], b: [Ratio]) {
 pub proof fn total_of_zeros(ratios: [Ratio]) {
   require every each in ratios { each == zero() }
   claim total(ratios) == zero()
-
-  total_of_equals(ratios, zero())
-  zero().is_ratio(zero().top * ratios.size, zero().bottom)
 }
 
 proof fn total_of_equals(ratios: [Ratio], each: Ratio) {
@@ -150,9 +113,7 @@ proof fn total_of_equals(ratios: [Ratio], each: Ratio) {
   decreases ratios.size
   claim total(ratios) == ratio(each.top * ratios.size, each.bottom)
 
-  if ratios.size == 0 {
-    same_ratio(0, 1, 0, each.bottom)
-  } else {
+  if ratios.size > 0 {
     top = each.top * (ratios.size - 1)
     total_of_equals(ratios[..ratios.size - 1], each)
     each.is_ratio(each.top, each.bottom)
@@ -180,7 +141,4 @@ pub proof fn average_is_positive(ratios: [Ratio], at: Int) {
   claim average(ratios).top > 0
 
   total_without(ratios, at)
-  unfold total(ratios.without(at)).plus(ratios[at])
-  prove total(ratios).top > 0
-  unfold total(ratios).over(ratios.size)
 }

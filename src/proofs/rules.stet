@@ -70,7 +70,6 @@ proof fn like_moves(a: Position, b: Position) {
   require a.is_like(b)
   claim a.next_move() == b.next_move() and a.board() == b.board()
 
-  prove a.hopefuls() == b.hopefuls()
   prove every each in a.hopefuls() {
     (a.votes(each) >= a.quota * a.scale) == (b.votes(each) >= b.quota * b.scale)
   } by {
@@ -83,16 +82,10 @@ proof fn like_moves(a: Position, b: Position) {
       (a.votes(each) <= a.votes(other)) == (b.votes(each) <= b.votes(other))
     }
   } by {
-    like_votes(a, b, each)
-    like_votes(a, b, other)
     same_order(a.votes(each), a.votes(other), a.scale, b.votes(each), b.votes(other), b.scale)
   }
 
-  prove a.first_with_quota() == b.first_with_quota()
-  prove every each in a.hopefuls() { a.is_last(each) == b.is_last(each) }
-
   filter_same(a.hopefuls(), each => a.is_last(each), each => b.is_last(each))
-  prove a.last_placed() == b.last_placed()
 }
 
 proof fn worth_after_electing(position: Position, winner: Int, sample: Paper) {
@@ -124,7 +117,6 @@ proof fn like_elections(a: Position, b: Position, winner: Int) {
   claim a.elect(winner).is_like(b.elect(winner))
 
   like_votes(a, b, winner)
-  prove a.votes(winner) > 0 and b.votes(winner) > 0
   prove every sample: Paper {
     worth_like(a.elect(winner).papers, sample) * (b.scale * b.votes(winner))
       == worth_like(b.elect(winner).papers, sample) * (a.scale * a.votes(winner))
@@ -132,7 +124,6 @@ proof fn like_elections(a: Position, b: Position, winner: Int) {
     worth_after_electing(a, winner, sample)
     worth_after_electing(b, winner, sample)
     prove worth_like(a.papers, sample) * b.scale == worth_like(b.papers, sample) * a.scale
-    cases sample.is_with(winner)
   }
 }
 
@@ -170,8 +161,6 @@ pub proof fn like_chances(a: Position, b: Position, event: Event) {
   claim a.chance(event) == b.chance(event)
 
   like_moves(a, b)
-  unfold a.chance(event)
-  unfold b.chance(event)
   if a.next_move() is :elect(winner) {
     like_elections(a, b, winner)
     like_chances(a.elect(winner), b.elect(winner), event)
@@ -205,8 +194,9 @@ pub proof fn forced_move_keeps_chances(before: Position, after: Position) {
   claim after.has_chances_of(before)
 
   prove every event: Event { after.chance(event) == before.chance(event) } by {
-    unfold before.chance(event)
     if before.next_move() is :elect(winner) { like_chances(after, before.elect(winner), event) }
+
+    // A transfer merges piles too.
     if before.next_move() is :transfer { like_chances(after, before.transfer(), event) }
     if before.next_move() is :eliminate_one_of(last) {
       ratio.average_of_equals(before.chances_if_out(last, event), after.chance(event))
@@ -219,8 +209,6 @@ pub proof fn every_ending_has_a_chance(position: Position, losers: [Int], board:
   decreases position.moves_left()
   claim position.chance(:board(board)).top > 0
 
-  unfold position.ends_in(losers, board)
-  unfold position.chance(:board(board))
   if position.next_move() is :elect(winner) {
     every_ending_has_a_chance(position.elect(winner), losers, board)
   }
