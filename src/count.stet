@@ -314,6 +314,7 @@ pub spec fn Step.follows(self, position: Position) -> Bool {
 
 pub fn Count.next_step(self) -> Step {
   claim result.follows(@position())
+  claim if result is :draw(tied) { tied.size >= 2 }
   claim match result {
     :elect(winner) => @has_quota(winner)
     :transfer => @is_transfer_due

@@ -230,6 +230,8 @@ fn average_odds(ties: [Tie], branches: [Branch]) -> Odds {
   var odds = Odds()
   proof if branches.size > 0 { ratio.zero_has_no_parts(branches.size) }
   for at, branch in branches {
+    // The prover can find this by itself, but slowly.
+    invariant every done in branches[..at] { covers(odds, ties, done.next) }
     invariant every event: Event {
       chance_in(odds, event)
         == if at == 0 {
