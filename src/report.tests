@@ -1,5 +1,5 @@
 import ./model { History, Round, Value }
-import ./samples { Sketch, election_of, hard_cases }
+import ./samples { Sketch, election_of, hard_cases, lookalikes }
 
 test "the likeliest candidates and boards come first" {
   expect write(election_of(1, "Cy, Bo, Ada; Ada > Bo; Bo > Ada; Cy > Ada")).starts_with("""
@@ -74,6 +74,32 @@ test "a draw's table has everyone whose chance differs between any two rows" {
 test "a tie can be on a fraction of a vote" {
   expect write(election_of(2, "A, B, C; 3: A > B; 3: A > C; A; B; C"))
     .contains("Tie 1: B, C, with 2 2/7 votes each\n")
+}
+
+test "a draw to witness can't be taken for a harmless tie between the same candidates" {
+  expect write(election_of(2, lookalikes)).ends_with("""
+    Tie 2: Pat, Quin, with 7 votes each
+      Chance that it comes up: 1/2 (50.0%)
+      Already elected: Ada
+      Already out: Xan, Yul
+      Comes straight after: tie 1 with Xan out
+      If out  Then     Cy  Quin
+      Pat     board 2  0   1
+      Quin    board 1  1   0
+
+    Neutral ties: none
+
+    Harmless ties: 1
+    Every way of settling one of these leads to the same board.
+
+    Tie 3: Pat, Quin, with 7 votes each
+      Chance that it comes up: 1/2 (50.0%)
+      Already elected: Ada
+      Already out: Xan, Yul
+      Comes straight after: tie 1 with Yul out
+      Then: board 1
+
+    """)
 }
 
 // What the report should say, by the slow count. Only the ties' numbers come from the real report,

@@ -36,6 +36,13 @@ pub const pairings = """
   6: X > Y; X > C; X > D; 6: Y > X; Y > A; Y > B
   """
 
+// For two seats. Xan and Yul both go out, and the first of them elects Ada, so only the other's
+// votes go further. Either way Pat and Quin tie next, but that only matters if Di got those votes.
+pub const lookalikes = """
+  Ada, Cy, Di, Pat, Quin, Xan, Yul
+  18: Ada; 3: Xan > Ada > Cy; 3: Yul > Ada > Di; 13: Cy; 9: Di; 7: Pat > Quin; 7: Quin
+  """
+
 // Elections that a generated one seldom resembles.
 pub fn hard_cases() -> List<Election> {
   [
