@@ -1,5 +1,5 @@
 import ./model { History, Round, Value }
-import ./samples { Sketch, election_of, hard_cases, lookalikes }
+import ./samples { Sketch, election_of, forked_election, hard_cases, lookalikes }
 
 test "the likeliest candidates and boards come first" {
   expect write(election_of(1, "Cy, Bo, Ada; Ada > Bo; Bo > Ada; Cy > Ada")).starts_with("""
@@ -100,6 +100,27 @@ test "a draw to witness can't be taken for a harmless tie between the same candi
       Then: board 1
 
     """)
+}
+
+// Returns what each tie's entry says that a member could check against the count on the night.
+fn descriptions(report: Str) -> List<Text> {
+  entries = report.split_text("\n\n").filter(paragraph => paragraph.starts_with("Tie "))
+  entries.map(entry => {
+    (_, some(unnumbered)) = entry.cut(':') else panic("an entry begins with its number")
+    facts = unnumbered.cut_text("  If out").0.cut_text("  Then:").0
+    facts.lines().filter(line => not line.starts_with("  Chance")).join("\n")
+  })
+}
+
+fn check_ties_differ(election: Election) {
+  described = descriptions(write(election))
+  expect described.size == draws.follow(election).ties.size
+  for description in described { expect described.count(each => each == description) == 1 }
+}
+
+test "no two ties are described alike" (sketch: Sketch, seed: u64) {
+  check_ties_differ(sketch.election())
+  check_ties_differ(forked_election(seed))
 }
 
 // What the report should say, by the slow count. Only the ties' numbers come from the real report,

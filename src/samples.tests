@@ -1,4 +1,5 @@
 // Elections for the tests to use.
+import random
 import ./ballot_file
 import ./election { Ballot, Election, Positive, Ranking }
 
@@ -42,6 +43,20 @@ pub const lookalikes = """
   Ada, Cy, Di, Pat, Quin, Xan, Yul
   18: Ada; 3: Xan > Ada > Cy; 3: Yul > Ada > Di; 13: Cy; 9: Di; 7: Pat > Quin; 7: Quin
   """
+
+// Returns an election for two seats in which the order of going out matters. C0 is a vote short of
+// a quota, and gets it from whichever of C1 and C2 goes out first.
+pub fn forked_election(seed: u64) -> Election {
+  var rng = random.new(seed), ballots = List<Ballot>()
+  for favorite in 1..7 {
+    var ranking: Ranking = if favorite <= 2 { [favorite, 0] } else { [favorite] }
+    for _ in 0..=rng.below(2) { ranking.push_unique(3 + rng.below(4)) }
+    ballots.push(Ballot { ranking, copies: if favorite <= 2 { 1 } else { 2 + rng.below(2) } })
+  }
+
+  ballots.push(Ballot { ranking: [0], copies: ballots.sum(ballot => ballot.copies) / 2 })
+  Election { names: List.filled_by(7, at => "C{at}"), ballots, seats: 2 }
+}
 
 // Elections that a generated one seldom resembles.
 pub fn hard_cases() -> List<Election> {
