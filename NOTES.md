@@ -16,9 +16,11 @@ SPEC.md only sketches the association's rules. Each answer below can change who 
 5. The chances are exact: they're what following every draw, one by one, would give.
 6. Nobody can shift the odds by rigging a draw that members weren't told to witness.
 7. A ballot that can't be read stops the count. It's never skipped or guessed at.
+8. No two ties in a report are described alike, so a draw to witness can't be taken for a harmless one.
 
 ## Other rules
 - The count ends as soon as the seats are full, or the candidates who remain are just enough to fill them.
 - Lines end in LF or CR LF. A lone carriage return or a Unicode line separator inside a line is refused, even in a comment, where it could hide ballots.
 - A blank ballot can't be entered, so it doesn't count toward the quota.
 - Candidates with no votes who must all go out are reported as one tie, and not as one for each lot among them. `--lost` takes no name for it.
+- Two different ties can have the same candidates tied, elected and out. Each then has a line, "Comes straight after", that names the lot before it and who lost that.

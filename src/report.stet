@@ -10,19 +10,25 @@ type Report {
   election: read Election,
   draws: Draws,
   odds: Odds,
-  board_numbers: Map<Board, Int>,     // The likeliest is first, and has number 1.
-  tie_entries: Map<TieId, TieEntry>,  // in the order of their numbers
+  board_numbers: Map<Board, Int>,          // The likeliest is first, and has number 1.
+  tie_entries: Map<TieId, TieEntry>,       // in the order of their numbers
+  approaches: Map<TieId, List<Approach>>,  // only for ties that look alike
 }
 
 data TieEntry { number: Int, verdict: Verdict, chance: Fraction }
 
+// A tie leads straight to another if one of these candidates loses it.
+data Approach { tie_number: Int, losers: List<Candidate> }
+
 fn Report.new(election: Election) -> Report {
   followed = draws.follow(election)
   odds = followed.odds(followed.first)
+  tie_entries = number_ties(followed)
   Report {
     election,
     board_numbers: number_boards(odds),
-    tie_entries: number_ties(followed),
+    approaches: approaches_to_lookalikes(followed.ties, tie_entries),
+    tie_entries,
     draws: followed,
     odds,
   }
@@ -48,6 +54,41 @@ fn number_ties(followed: Draws) -> Map<TieId, TieEntry> {
   }
 
   entries
+}
+
+fn tied_in(tie: Tie) -> List<Candidate> { tie.branches.map(branch => branch.loser) }
+
+// Two ties can have the same candidates tied, elected and out, and still matter differently, since
+// the order of going out decides which ballots carry a surplus. The lot before tells them apart.
+fn approaches_to_lookalikes(
+  ties: [Tie],
+  entries: Map<TieId, TieEntry>,
+) -> Map<TieId, List<Approach>> {
+  var alike = Map<(List<Standing>, List<Candidate>), List<TieId>>()
+  for id, tie in ties {
+    alike.get_or_insert((copy tie.count.standings, tied_in(tie)), []).push(id)
+  }
+
+  var approaches = Map<TieId, List<Approach>>()
+  for _, ids in alike {
+    if ids.size == 1 { continue }
+    for id in ids { approaches[id] = [] }
+  }
+
+  for earlier, entry in entries {
+    var losers_before = Map<TieId, List<Candidate>>()
+    for branch in ties[earlier].branches {
+      if branch.next is :tie(id) and approaches.has(id) {
+        losers_before.get_or_insert(id, []).push(branch.loser)
+      }
+    }
+
+    for id, losers in losers_before {
+      approaches[id].push(Approach { tie_number: entry.number, losers })
+    }
+  }
+
+  approaches
 }
 
 pub fn heading(election: Election) -> Text {
@@ -94,11 +135,16 @@ fn Report.outcome(self, stop: Stop) -> Text {
   }
 }
 
+fn Report.describe(self, approach: Approach) -> Text {
+  losers = approach.losers.map(loser => @election.names[loser]).join(" or ")
+  "tie {approach.tie_number} with {losers} out"
+}
+
 // Says who is tied, and what has happened by then.
 fn Report.situation(self, id: TieId) -> Text {
   tie = @draws.ties[id]
   entry = @tie_entries[id]
-  tied = tie.branches.map(branch => branch.loser)
+  tied = tied_in(tie)
   tally = tie.count.tally()
   votes = Fraction(tally.held[tied[0]], tally.scale)
   noun = if votes == Fraction.whole(1) { "vote" } else { "votes" }
@@ -108,6 +154,10 @@ fn Report.situation(self, id: TieId) -> Text {
   for (label, standing) in [("elected", Standing.elected), ("out", Standing.eliminated)] {
     decided = tie.count.candidates(standing)
     if not decided.is_empty() { text += "  Already {label}: {@election.names_of(decided)}\n" }
+  }
+
+  if @approaches.get(id) is some(approaches) {
+    text += "  Comes straight after: {approaches.map(each => @describe(each)).join(", or ")}\n"
   }
 
   text

@@ -132,6 +132,7 @@ type ModelReport {
   tie_numbers: Map<List<Candidate>, Int>,   // by who has lost the lots before it
   tie_rounds: Map<List<Candidate>, Round>,  // likewise
   tie_parts: Map<Int, Int>,                 // the chance of each number, in the model's parts
+  arrivals: Set<(Int, Candidate, Int)>,     // a tie's number, its loser, and the next tie's number
 }
 
 fn ModelReport.new(election: Election) -> ModelReport {
@@ -142,9 +143,10 @@ fn ModelReport.new(election: Election) -> ModelReport {
 
   real = Report(election)
   var tie_numbers = Map<List<Candidate>, Int>(), tie_rounds = Map<List<Candidate>, Round>()
-  var tie_parts = Map<Int, Int>()
+  var tie_parts = Map<Int, Int>(), arrivals = Set<(Int, Candidate, Int)>()
   for history in histories {
     var stop = copy real.draws.first
+    var last_lot: (Int, Candidate)? = none
     for round in history.shown_rounds() {
       if round.event is not :draw(_, _) | :clear(_) { continue }
 
@@ -154,13 +156,15 @@ fn ModelReport.new(election: Election) -> ModelReport {
       tie_parts.get_or_insert(number, 0) += model.parts / history.one_in
       tie_rounds[round.losers] = round
       loser = history.losers[round.losers.size]
+      if last_lot is some((earlier, lost)) { arrivals.add((earlier, lost, number)) }
+      last_lot = (number, loser)
       branch = real.draws.ties[id].branches.first_where(each => each.loser == loser)
         else panic("the loser isn't in the tie")
       stop = branch.next
     }
   }
 
-  ModelReport { election, histories, boards, tie_numbers, tie_rounds, tie_parts }
+  ModelReport { election, histories, boards, tie_numbers, tie_rounds, tie_parts, arrivals }
 }
 
 fn ModelReport.seat_chance(self, losers: [Candidate], candidate: Candidate) -> Value {
@@ -213,6 +217,27 @@ fn ModelReport.stakes(self, round: Round, tied: [Candidate]) -> Text {
   indented_table(rows, [])
 }
 
+fn ModelReport.has_lookalike(self, round: Round, tied: [Candidate]) -> Bool {
+  @tie_rounds.any(
+    (losers, other) => other.running == round.running
+      and other.winners == round.winners
+      and other.event is :draw(others, _) | :clear(others)
+      and others == tied
+      and @tie_numbers[losers] != @tie_numbers[round.losers]
+  )
+}
+
+fn ModelReport.lots_before(self, number: Int) -> Text {
+  lots = @arrivals.keys().filter(arrival => arrival.2 == number).sorted()
+  Set.of(lots.map(lot => lot.0))
+    .keys()
+    .map(earlier => {
+      losers = lots.filter(lot => lot.0 == earlier).map(lot => @election.names[lot.1])
+      "tie {earlier} with {losers.join(" or ")} out"
+    })
+    .join(", or ")
+}
+
 fn ModelReport.situation(self, round: Round, tied: [Candidate]) -> Text {
   number = @tie_numbers[round.losers]
   chance = model.ratio(@tie_parts[number], model.parts)
@@ -228,6 +253,7 @@ fn ModelReport.situation(self, round: Round, tied: [Candidate]) -> Text {
   }
 
   if out.size > 0 { text += "  Already out: {@election.names_of(out)}\n" }
+  if @has_lookalike(round, tied) { text += "  Comes straight after: {@lots_before(number)}\n" }
   text
 }
 
@@ -274,4 +300,17 @@ test "every figure in the report is the slow count's" (sketch: Sketch) {
 
 test "every figure in the report is the slow count's in the hard cases" {
   for election in hard_cases() { expect write(election) == ModelReport(election).text() }
+}
+
+test "every figure in the report is the slow count's where ties look alike" {
+  var with_lookalikes = 0, with_several_ways = 0
+  for seed in 0..150 {
+    election = forked_election(u64(seed))
+    report = write(election)
+    expect report == ModelReport(election).text()
+    if report.contains("Comes straight after") { with_lookalikes += 1 }
+    if report.contains(" out, or tie ") { with_several_ways += 1 }
+  }
+
+  expect with_lookalikes >= 10 and with_several_ways >= 1  // Or this wouldn't be a test of them.
 }

@@ -69,6 +69,9 @@ pub fn hard_cases() -> List<Election> {
     election_of(1, "A, B, C, D; A; B; 3: C; 3: D"),  // a neutral tie
     election_of(1, "A, B, C, D, E; A > C; B > C; 2: C"),  // a harmless tie
     election_of(2, pairings),
+    election_of(2, lookalikes),
+    // three ties that look alike, each after a lot that either candidate may have lost
+    election_of(2, "A, B, C, P, Q, X, Y, Z; 7: A; X>A>B; Y>A>C; Z>A; 4: B; 3: C; 2: P > Q; 2: Q"),
     election_of(2, "A, B; A"),  // nothing to count
   ]
 }
