@@ -76,6 +76,12 @@ test "a comment can't hide ballots behind an odd line break" {
   expect refusal("candidates: A, B\r\n# first box\r\nA\r\n") == "accepted"
 }
 
+test "a comment can't hide ballots behind a vertical tab or a form feed" {
+  line_break = each("\u{b}", "\u{c}")
+  expect refusal("candidates: A, B\nA\n# second box{line_break}B{line_break}B\n")
+    .starts_with("line 3: ")
+}
+
 test "the candidates come first, with names that a ballot can use" {
   expect refusal(each("Ada > Bo", "2: Ada")).starts_with("line 1: expected the candidates first")
   expect refusal("candidates: Ada, ADA") == "line 1: \"ADA\" is named twice"
