@@ -82,6 +82,23 @@ test "a comment can't hide ballots behind a vertical tab or a form feed" {
     .starts_with("line 3: ")
 }
 
+// Unicode's own tables say which characters aren't text, and so may be shown as a new line.
+test "whatever is in a comment, only text on the comment's own line is passed over" {
+  for code in 0..0x10000 {
+    c = Char.of(u32(code)) else continue
+    is_text =
+      c == '\t' or unicode.category(c) is not :control | :line_separator | :paragraph_separator
+    file = "candidates: A, B\nA\n# second box{c}B\n"
+    if c == '\n' {
+      expect parse(file, 1).ballots_cast() == 2
+    } else if is_text {
+      expect parse(file, 1).ballots_cast() == 1
+    } else {
+      expect parse(file, 1) fails :on_line(3, _)
+    }
+  }
+}
+
 test "the candidates come first, with names that a ballot can use" {
   expect refusal(each("Ada > Bo", "2: Ada")).starts_with("line 1: expected the candidates first")
   expect refusal("candidates: Ada, ADA") == "line 1: \"ADA\" is named twice"
