@@ -20,7 +20,7 @@ SPEC.md only sketches the association's rules. Each answer below can change who 
 
 ## Other rules
 - The count ends as soon as the seats are full, or the candidates who remain are just enough to fill them.
-- Lines end in LF or CR LF. A lone carriage return or a Unicode line separator inside a line is refused, even in a comment, where it could hide ballots.
+- Lines end in LF or CR LF. Any other line break inside a line, or any control character but a tab, is refused, even in a comment, where it could hide ballots.
 - A blank ballot can't be entered, so it doesn't count toward the quota.
 - Candidates with no votes who must all go out are reported as one tie, and not as one for each lot among them. `--lost` takes no name for it.
 - Two different ties can have the same candidates tied, elected and out. Each then has a line, "Comes straight after", that names the lot before it and who lost that.

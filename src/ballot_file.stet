@@ -9,7 +9,7 @@ import ./election { Ballot, Candidate, Election, Positive, Ranking }
 
 pub type Mistake =
   | not_utf8
-  | odd_line_break
+  | control_character(Char)
   | no_candidates
   | blank_name
   | bad_name(Text)
@@ -26,7 +26,8 @@ pub type Problem =
 fn Mistake.message(self) -> Text {
   match self {
     :not_utf8 => "the line isn't UTF-8"
-    :odd_line_break => "the line is broken by a lone carriage return or a Unicode line separator"
+    :control_character(c) =>
+      "the line has a line break or a control character in it: U+{Int(c).hex(4).upper_ascii()}"
     :no_candidates => "expected the candidates first, as in \"candidates: Ada, Bo, Cy\""
     :blank_name => "a name is missing"
     :bad_name(name) => "the name \"{name}\" can't begin with #, or have >, : or a control character"
@@ -97,8 +98,11 @@ fn parse_ballot(names: [Text], line: Str) -> Ballot {
   Ballot { ranking: parse_ranking(names, after), copies }
 }
 
-// An editor may show these as line breaks, so a comment that had one could hide ballots.
-fn is_odd_line_break(c: Char) -> Bool { c is '\r' | '\u{85}' | '\u{2028}' | '\u{2029}' }
+// An editor or a terminal may start a new line at one of these, so a comment that had one could
+// hide ballots. A tab is only a space.
+fn is_control(c: Char) -> Bool {
+  c != '\t' and c is '\u{0}'..='\u{1f}' | '\u{7f}'..='\u{9f}' | '\u{2028}' | '\u{2029}'
+}
 
 // What the lines so far have said.
 type Contents { names: List<Text> = [], ballots: List<Ballot> = [], cast: Int = 0 }
@@ -115,7 +119,7 @@ fn Contents.add_line(edit self, bytes: [u8]) {
   }
 
   line = unicode.trim(bytes.utf8() else fail Mistake.not_utf8)
-  if line.chars.any(c => is_odd_line_break(c)) { fail Mistake.odd_line_break }
+  if line.chars.first_where(c => is_control(c)) is some(c) { fail Mistake.control_character(c) }
   if line.is_empty() or line.starts_with("#") { return }
 
   if @names.is_empty() {

@@ -70,16 +70,18 @@ test "a ballot that can't be read stops the count" {
 }
 
 test "a comment can't hide ballots behind an odd line break" {
-  line_break = each("\r", "\u{85}", "\u{2028}", "\u{2029}")
+  (line_break, code) = each(
+    ("\r", "000D"),
+    ("\u{b}", "000B"),
+    ("\u{c}", "000C"),
+    ("\u{85}", "0085"),
+    ("\u{2028}", "2028"),
+    ("\u{2029}", "2029"),
+  )
   expect refusal("candidates: A, B\nA\n# second box{line_break}B{line_break}B{line_break}")
-    == "line 3: the line is broken by a lone carriage return or a Unicode line separator"
+    == "line 3: the line has a line break or a control character in it: U+{code}"
   expect refusal("candidates: A, B\r\n# first box\r\nA\r\n") == "accepted"
-}
-
-test "a comment can't hide ballots behind a vertical tab or a form feed" {
-  line_break = each("\u{b}", "\u{c}")
-  expect refusal("candidates: A, B\nA\n# second box{line_break}B{line_break}B\n")
-    .starts_with("line 3: ")
+  expect refusal("candidates: A, B\nA\n\u{c}\n\u{c}# second page\nB\n") == "accepted"
 }
 
 // Unicode's own tables say which characters aren't text, and so may be shown as a new line.
@@ -103,7 +105,9 @@ test "the candidates come first, with names that a ballot can use" {
   expect refusal(each("Ada > Bo", "2: Ada")).starts_with("line 1: expected the candidates first")
   expect refusal("candidates: Ada, ADA") == "line 1: \"ADA\" is named twice"
   expect refusal("candidates: Ada,") == "line 1: a name is missing"
-  name = each("#1", "a>b", "a:b", "a\u{1b}b")
+  expect refusal("candidates: Ada, a\u{1b}b")
+    == "line 1: the line has a line break or a control character in it: U+001B"
+  name = each("#1", "a>b", "a:b", "a\tb", "a\u{202e}b")
   expect refusal("candidates: Ada, {name}").starts_with("line 1: the name \"{name}\" can't")
 }
 
