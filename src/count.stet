@@ -1,7 +1,8 @@
 // The association's counting rules, one step at a time.
 import big { Nat }
-import ./election { Ballot, Board, Candidate, Election, Positive, Ranking }
+import ./election { Ballot, Board, Candidate, Election, Positive, Ranking, TieRule }
 import ./fraction { divide_exactly }
+import ./precedence { Precedence }
 import ./rules { Paper, Position, droop_quota, still_hopeful, worth_like }
 
 pub type Standing = hopeful | elected | eliminated
@@ -23,15 +24,16 @@ spec fn worth_with(piles: [Pile], candidate: Candidate) -> Int {
 
 spec fn winners(standings: [Standing]) -> Int { standings.count(each => each == :elected) }
 
-// A count in progress. It keeps nothing of how it got here, so two routes to the same situation
-// give equal values.
+// A count in progress. It keeps no more of how it got here than the rule for ties needs, so two
+// routes to the same situation give equal values.
 pub type Count {
   pub readonly cast: Int where it >= 0,
   pub readonly seats: Positive,
   pub readonly standings: List<Standing>,
-  piles: List<Pile>,      // A winner keeps a quota, which is in no pile.
-  scale: Nat,             // Votes are whole numbers of a unit, and this many units make one vote.
-  is_transfer_due: Bool,  // Some rankings may still name a candidate who is no longer hopeful.
+  piles: List<Pile>,       // A winner keeps a quota, which is in no pile.
+  scale: Nat,              // Votes are whole numbers of a unit, and this many units make one vote.
+  is_transfer_due: Bool,   // Some rankings may still name a candidate who is no longer hopeful.
+  precedence: Precedence,  // by the rounds so far, this one included
 }
   claim @scale.value() > 0
   // No vote is lost or invented.
@@ -81,8 +83,8 @@ pub fn Tally.total_held(self) -> Nat {
 pub type Step =
   | elect(Candidate)
   | transfer
-  | eliminate(Candidate)
-  | draw(tied: List<Candidate>)
+  | eliminate(Candidate)         // who is last, alone or by the earlier rounds
+  | draw(tied: List<Candidate>)  // those in the lot
   | finish(Board)
 
 // The ballots are sorted before anything else looks at them, so their order can't matter.
@@ -90,10 +92,13 @@ pub fn Count.start(election: Election) -> Count {
   claim result.cast == election.ballots.sum(ballot => ballot.copies)
   claim result.position().is_like(rules.start(election))
 
-  first_count(election.sorted_ballots(), election.names.size, election.seats)
+  var count =
+    first_count(election.sorted_ballots(), election.names.size, election.seats, election.tie_rule)
+  count.begin_round()
+  count
 }
 
-fn first_count(ballots: [Ballot], candidates: Size, seats: Positive) -> Count {
+fn first_count(ballots: [Ballot], candidates: Size, seats: Positive, tie_rule: TieRule) -> Count {
   proved require seats <= candidates
   proved require every ballot in ballots {
     every each in ballot.ranking { each < candidates }
@@ -112,6 +117,7 @@ fn first_count(ballots: [Ballot], candidates: Size, seats: Positive) -> Count {
     piles: merged(ballots.map(ballot => new_pile(ballot))),
     scale: Nat.from_u64(1),
     is_transfer_due: false,
+    precedence: Precedence(tie_rule, candidates),
   }
 }
 
@@ -346,7 +352,8 @@ pub fn Count.next_step(self) -> Step {
     }
   }
 
-  if last.size == 1 { :eliminate(last[0]) } else { :draw(last) }
+  tied = @precedence.narrow(last)
+  if tied.size == 1 { :eliminate(tied[0]) } else { :draw(tied) }
 }
 
 fn Pile.is_with(self, candidate: Candidate) -> Bool { @ranking.first() == candidate }
@@ -475,8 +482,21 @@ pub fn Count.lose_lot(edit self, loser: Candidate) {
   }
 }
 
-// Moves each pile to its first hopeful candidate.
+// Moves the votes on, which begins the next round.
 pub fn Count.transfer(edit self) {
+  claim @position().is_like((old self).position().transfer())
+
+  @move_piles()
+  @begin_round()
+}
+
+fn Count.begin_round(edit self) {
+  if @precedence.rule == :lot { return }
+  @precedence = @precedence.with_round(@candidates(:hopeful), @tally().held)
+}
+
+// Moves each pile to its first hopeful candidate.
+fn Count.move_piles(edit self) {
   claim @position().is_like((old self).position().transfer())
 
   var piles = List<Pile>()

@@ -7,8 +7,8 @@ fn Count.after(self, loser: Candidate) -> Count {
   next
 }
 
-fn advanced(seats: Positive, lines: Str) -> Count {
-  var count = Count.start(election_of(seats, lines))
+fn advanced(seats: Positive, lines: Str, tie_rule: TieRule = :lot) -> Count {
+  var count = Count.start(election_of(seats, lines, tie_rule))
   count.advance()
   count
 }
@@ -63,8 +63,31 @@ test "two routes to one situation give equal counts" {
   expect count.after(0) == count.after(1)
 }
 
+test "the two directions can settle one tie differently" {
+  // A and B have 4 and 5 votes in round 1, then 6 and 5, and then 7 each.
+  lines = "A, B, C, D; 4: A; 5: B; 2: C > A; D > A; 2: D > B"
+  expect advanced(1, lines, :lot).next_step() == :draw([0, 1])
+  expect advanced(1, lines, :backward).next_step() == :finish([0])
+  expect advanced(1, lines, :forward).next_step() == :finish([1])
+}
+
+test "two routes stay apart if their rounds put the hopefuls in different orders" {
+  tie_rule = each(TieRule.all)
+  count = advanced(1, "A, B, C, D, E, F; A > C; B > D; 5: C; 5: D; 3: E; 3: F", tie_rule)
+  expect count.after(each(0, 1)).next_step() == :draw([4, 5])
+  expect (count.after(0) == count.after(1)) == (tie_rule == :lot)
+}
+
+test "the round of the tie counts toward that order" {
+  // C or D leads in round 2, by who went out first. D leads in round 3 either way.
+  tie_rule = each(TieRule.all)
+  count = advanced(1, "A, B, C, D, E, F; A > C; A; 2: B > D; 5: C; 5: D; 3: E; 3: F", tie_rule)
+  expect count.after(each(0, 1)).next_step() == :draw([4, 5])
+  expect (count.after(0) == count.after(1)) == (tie_rule != :forward)
+}
+
 test "at every step the votes add up, and the last step fills the seats" (sketch: Sketch, lot: u8) {
-  election = sketch.election()
+  election = sketch.election(each(TieRule.all))
   var count = Count.start(election)
   loop {
     tally = count.tally()

@@ -1,8 +1,8 @@
 import random
-import ./election { Ballot, Positive, Ranking }
+import ./election { Ballot, Positive, Ranking, TieRule }
 import ./model { History, parts }
 import ./odds { seat_chance }
-import ./samples { Sketch, election_of, pairings }
+import ./samples { Sketch, close_election, election_of, pairings }
 
 fn odds_of(election: Election) -> Odds {
   draws = follow(election)
@@ -43,14 +43,15 @@ test "a tie's chances depend on where the votes go next" {
 
 test "identical situations are merged" {
   // There are 10! / 3! orders of drawing, but only one tie for each set of 4 or more.
-  election = election_of(3, "A, B, C, D, E, F, G, H, I, J; A; B; C; D; E; F; G; H; I; J")
+  lines = "A, B, C, D, E, F, G, H, I, J; A; B; C; D; E; F; G; H; I; J"
+  election = election_of(3, lines, each(TieRule.all))
   expect follow(election).ties.size == 1024 - 1 - 10 - 45 - 120
   expect chances(election).all(chance => chance == "3/10")
 }
 
 test "candidates with no votes go out together, unless some of them are needed" {
   others = List.filled_by(40, at => "N{at}").join(", ")
-  election = election_of(1, "A, B, {others}; A > N1; B > N2")
+  election = election_of(1, "A, B, {others}; A > N1; B > N2", each(TieRule.all))
   expect follow(election).ties.size == 2
   expect chances(election)[..4] == ["1/2", "1/2", "0", "0"]
 
@@ -71,9 +72,10 @@ fn sixty_ballots(seed: u64) -> Election {
 }
 
 test "elections of sixty ballots agree with the slow count" {
+  tie_rule = each(TieRule.all)
   var open = 0
   for seed in 0..250 {
-    election = sixty_ballots(u64(seed))
+    election = Election { ..sixty_ballots(u64(seed)), tie_rule }
     odds = odds_of(election)
     expect odds == model_odds(model.histories(election))
     if odds.size > 1 { open += 1 }
@@ -83,12 +85,31 @@ test "elections of sixty ballots agree with the slow count" {
 }
 
 test "the odds are those of following every draw one by one" (sketch: Sketch) {
-  election = sketch.election()
+  election = sketch.election(each(TieRule.all))
   expect odds_of(election) == model_odds(model.histories(election))
 }
 
+test "looking back agrees with the slow count, and gives no board that lots alone couldn't" {
+  var with_fewer_boards = 0, where_direction_matters = 0
+  for seed in 0..200 {
+    by_lot = odds_of(close_election(u64(seed), :lot))
+    by_rounds = [TieRule.backward, TieRule.forward].map(tie_rule => {
+      election = close_election(u64(seed), tie_rule)
+      odds = odds_of(election)
+      expect odds == model_odds(model.histories(election))
+      expect odds.all((board, _) => by_lot.has(board))
+      odds
+    })
+
+    if by_rounds[0].size < by_lot.size { with_fewer_boards += 1 }
+    if by_rounds[0] != by_rounds[1] { where_direction_matters += 1 }
+  }
+
+  expect with_fewer_boards >= 10 and where_direction_matters >= 5  // Or this wouldn't test them.
+}
+
 test "the chances of a seat add up to the seats" (sketch: Sketch) {
-  election = sketch.election()
+  election = sketch.election(each(TieRule.all))
   odds = odds_of(election)
   var total = Fraction.whole(0)
   for candidate in 0..election.names.size { total = total.add(seat_chance(odds, candidate)) }
@@ -97,7 +118,7 @@ test "the chances of a seat add up to the seats" (sketch: Sketch) {
 }
 
 test "no lot takes away the seats that a group has the quotas for" (sketch: Sketch) {
-  election = sketch.election()
+  election = sketch.election(each(TieRule.all))
   quota = Count.start(election).quota()
   odds = odds_of(election)
   for example in election.ballots {
@@ -111,7 +132,7 @@ test "no lot takes away the seats that a group has the quotas for" (sketch: Sket
 }
 
 test "shuffling the ballots one by one changes no chance" (sketch: Sketch, seed: u64) {
-  election = sketch.election()
+  election = sketch.election(each(TieRule.all))
   var ballots = election.ballots.flat_map(ballot => List.filled(ballot.copies, Ballot {
     ranking: ballot.ranking,
     copies: 1,
@@ -174,8 +195,10 @@ fn Draws.route(self, history: History) -> List<(TieId, List<Candidate>)> {
 }
 
 test "a tie is harmless exactly when all histories through it end alike" (sketch: Sketch) {
-  draws = follow(sketch.election())
-  histories = model.histories(sketch.election())
+  set_time_limit(120s)
+  election = sketch.election(each(TieRule.all))
+  draws = follow(election)
+  histories = model.histories(election)
   for history in histories {
     for (id, before) in draws.route(history) {
       others = histories.filter(other => other.losers.first_items(before.size) == before)
@@ -185,13 +208,27 @@ test "a tie is harmless exactly when all histories through it end alike" (sketch
 }
 
 test "a tie's chance is that of the histories through it" (sketch: Sketch) {
-  draws = follow(sketch.election())
+  election = sketch.election(each(TieRule.all))
+  draws = follow(election)
   var shares = List.filled(draws.ties.size, 0)
-  for history in model.histories(sketch.election()) {
+  for history in model.histories(election) {
     for (id, _) in draws.route(history) { shares[id] += parts / history.one_in }
   }
 
   expect draws.tie_chances() == shares.map(share => Fraction.whole(u64(share)).divided_by(parts))
+}
+
+test "nobody is in a lot with a candidate from whom an earlier round separates them" (seed: u64) {
+  election = close_election(seed, each(:backward, :forward))
+  draws = follow(election)
+  for history in model.histories(election) {
+    for (id, before) in draws.route(history) {
+      lot = draws.ties[id].branches.map(branch => branch.loser)
+      for round in history.rounds.filter(round => round.losers.size <= before.size) {
+        expect Set.of(lot.map(candidate => "{round.votes[candidate]}")).size == 1
+      }
+    }
+  }
 }
 
 // Shares out `weight` among the boards, when a cheat picks the loser of each unwitnessed draw.
@@ -212,7 +249,7 @@ fn Draws.rig(self, stop: Stop, weight: Int, edit cheat: random.Rng, edit shares:
 }
 
 test "rigging every draw that has no witnesses changes no odds" (sketch: Sketch, seed: u64) {
-  draws = follow(sketch.election())
+  draws = follow(sketch.election(each(TieRule.all)))
   var cheat = random.new(seed), shares = Map<Board, Int>()
   draws.rig(draws.first, parts, edit cheat, edit shares)
   expect as_odds(shares) == draws.odds(draws.first)

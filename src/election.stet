@@ -18,7 +18,15 @@ fn Ballot.precedes(self, other: Ballot) -> Bool {
   if @ranking == other.ranking { @copies < other.copies } else { @ranking < other.ranking }
 }
 
-pub data Election { names: List<Text>, ballots: List<Ballot>, seats: Positive }
+// How a tie for last is settled: by lot alone, or first by the earlier rounds in either direction.
+pub type TieRule = lot | backward | forward
+
+pub data Election {
+  names: List<Text>,
+  ballots: List<Ballot>,
+  seats: Positive,
+  tie_rule: TieRule = :lot,
+}
   where seats <= names.size
     and ballots.all(ballot => ballot.ranking.all(candidate => candidate < names.size))
 

@@ -2,7 +2,7 @@
 // arithmetic.
 import big { Integer }
 import ./draws { Verdict }
-import ./election { Board, Candidate, Election, Ranking }
+import ./election { Board, Candidate, Election, Ranking, TieRule }
 
 pub data Value { top: Integer, bottom: Integer }
 
@@ -65,7 +65,15 @@ pub fn Value.percent(self) -> Text {
 }
 
 data Paper { ranking: Ranking, value: Value }
-data Room { papers: List<Paper>, running: List<Candidate>, winners: Board, seats: Int, quota: Int }
+
+data Room {
+  papers: List<Paper>,
+  running: List<Candidate>,
+  winners: Board,
+  seats: Int,
+  quota: Int,
+  tie_rule: TieRule,
+}
 
 pub type Event =
   | elect(List<Candidate>)
@@ -73,6 +81,9 @@ pub type Event =
   | draw(tied: List<Candidate>, loser: Candidate)
   | clear(tied: List<Candidate>)  // a draw among candidates with no votes, when none is needed
   | finish
+
+// An earlier round narrowed a tie to these candidates.
+pub data Look { round_number: Int, fewest: List<Candidate> }
 
 // How things stood as a round began, and what it decided.
 pub data Round {
@@ -82,16 +93,20 @@ pub data Round {
   quota: Int,
   votes: Map<Candidate, Value>,
   exhausted: Value,
+  last: List<Candidate> = [],  // if someone has to go out
+  looks: List<Look> = [],
   event: Event,
 }
 
 // One way for all the lots to fall: who lost each, and how it ends. Its chance is 1 in `one_in`.
 pub data History { losers: List<Candidate>, one_in: Int, board: Board, rounds: List<Round> }
 
+pub fn History.shown_rounds(self) -> List<Round> { as_shown(@rounds) }
+
 // The rounds that members are shown, where candidates with no votes go out in a single round.
-pub fn History.shown_rounds(self) -> List<Round> {
+fn as_shown(rounds: [Round]) -> List<Round> {
   var shown = List<Round>(), at = 0
-  while @rounds.get(at) is some(round) {
+  while rounds.get(at) is some(round) {
     shown.push(round)
     at += if round.event is :clear(tied) { tied.size } else { 1 }
   }
@@ -111,7 +126,8 @@ pub fn histories(election: Election) -> List<History> {
   while quota * (election.seats + 1) <= papers.size { quota += 1 }
 
   running = List.filled_by(election.names.size, at => Candidate(at))
-  Room { papers, running, winners: [], seats: election.seats, quota }.histories([], 1, [])
+  (seats, tie_rule) = (election.seats, election.tie_rule)
+  Room { papers, running, winners: [], seats, quota, tie_rule }.histories([], 1, [])
 }
 
 fn Room.holder(self, paper: Paper) -> Candidate? {
@@ -140,10 +156,29 @@ fn Room.round(self, losers: List<Candidate>, event: Event) -> Round {
   }
 }
 
-fn Room.going_out(self, last: List<Candidate>, loser: Candidate) -> Event {
-  if last.size == 1 { return :eliminate(loser) }
-  can_spare_all = @winners.size + @running.size - last.size >= @seats
-  if can_spare_all and @votes(loser).top.is_zero() { :clear(last) } else { :draw(last, loser) }
+fn Room.must_all_go(self, last: [Candidate]) -> Bool {
+  @winners.size + @running.size - last.size >= @seats and @votes(last[0]).top.is_zero()
+}
+
+fn Room.look_back(self, last: [Candidate], past: [Round]) -> List<Look> {
+  if @tie_rule == :lot or @must_all_go(last) { return [] }
+
+  earlier = as_shown(past)
+  var tied = copy last, looks = List<Look>()
+  for step in 0..earlier.size {
+    round_number = if @tie_rule == :forward { step + 1 } else { earlier.size - step }
+    votes = earlier[round_number - 1].votes
+    fewest = tied.filter(one => tied.all(other => not votes[other].is_below(votes[one])))
+    if fewest != tied { looks.push(Look { round_number, fewest }) }
+    tied = fewest
+  }
+
+  looks
+}
+
+fn Room.going_out(self, last: [Candidate], tied: [Candidate], loser: Candidate) -> Event {
+  if tied.size == 1 { return :eliminate(loser) }
+  if @must_all_go(last) { :clear(last) } else { :draw(tied, loser) }
 }
 
 fn Room.histories(self, losers: List<Candidate>, one_in: Int, past: List<Round>) -> List<History> {
@@ -173,12 +208,14 @@ fn Room.histories(self, losers: List<Candidate>, one_in: Int, past: List<Round>)
   }
 
   last = @running.filter(one => @running.all(other => not @votes(other).is_below(@votes(one))))
+  looks = @look_back(last, past)
+  tied = if looks.last() is some(look) { look.fewest } else { last }
   var found = List<History>()
-  for loser in last {
+  for loser in tied {
     next = Room { ..self, running: @running.filter(candidate => candidate != loser) }
-    lost = if last.size > 1 { losers + [loser] } else { losers }
-    rounds = past + [@round(losers, @going_out(last, loser))]
-    found.append(next.histories(lost, one_in * last.size, rounds))
+    lost = if tied.size > 1 { losers + [loser] } else { losers }
+    rounds = past + [Round { ..@round(losers, @going_out(last, tied, loser)), last, looks }]
+    found.append(next.histories(lost, one_in * tied.size, rounds))
   }
 
   found

@@ -1,13 +1,15 @@
 // Elections for the tests to use.
 import random
 import ./ballot_file
-import ./election { Ballot, Election, Positive, Ranking }
+import ./election { Ballot, Election, Positive, Ranking, TieRule }
 
 // Reads an election such as "A, B; 2: A > B; B", which begins with its candidates.
-pub fn election_of(seats: Positive, lines: Str) -> Election {
-  ballot_file.parse("candidates: {lines.replace(";", "\n")}", seats) catch problem {
+pub fn election_of(seats: Positive, lines: Str, tie_rule: TieRule = :lot) -> Election {
+  election = ballot_file.parse("candidates: {lines.replace(";", "\n")}", seats) catch problem {
     panic("{problem.message()}")
   }
+
+  Election { ..election, tie_rule }
 }
 
 type Pick = Int where 0 <= it < 60
@@ -16,11 +18,12 @@ type Pick = Int where 0 <= it < 60
 pub data Sketch { candidates: Pick, seats: Pick, first: Paper, others: List<Paper> }
 pub data Paper { favorite: Pick, later: List<Pick>, copies: Pick }
 
-pub fn Sketch.election(self) -> Election {
+pub fn Sketch.election(self, tie_rule: TieRule = :lot) -> Election {
   size = 6 - @candidates % 6
   var ballots: List<Ballot> = [@first.ballot(size)]
   for paper in @others { ballots.push(paper.ballot(size)) }
-  Election { names: List.filled_by(size, at => "C{at}"), ballots, seats: 1 + @seats % size }
+  names = List.filled_by(size, at => "C{at}")
+  Election { names, ballots, seats: 1 + @seats % size, tie_rule }
 }
 
 fn Paper.ballot(self, candidates: Int) -> Ballot {
@@ -56,6 +59,21 @@ pub fn forked_election(seed: u64) -> Election {
 
   ballots.push(Ballot { ranking: [0], copies: ballots.sum(ballot => ballot.copies) / 2 })
   Election { names: List.filled_by(7, at => "C{at}"), ballots, seats: 2 }
+}
+
+// Returns an election in which seven candidates start close together and gain a vote at a time, so
+// that those who tie have often been apart.
+pub fn close_election(seed: u64, tie_rule: TieRule) -> Election {
+  var rng = random.new(seed), ballots = List<Ballot>()
+  for favorite in 0..7 {
+    for _ in 0..=rng.below(4) {
+      var ranking: Ranking = [favorite]
+      for _ in 0..rng.below(4) { ranking.push_unique(rng.below(7)) }
+      ballots.push(Ballot { ranking, copies: 1 })
+    }
+  }
+
+  Election { names: List.filled_by(7, at => "C{at}"), ballots, seats: 1 + rng.below(4), tie_rule }
 }
 
 // Elections that a generated one seldom resembles.
