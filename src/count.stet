@@ -356,6 +356,11 @@ pub fn Count.next_step(self) -> Step {
   if tied.size == 1 { :eliminate(tied[0]) } else { :draw(tied) }
 }
 
+// Returns all the hopefuls with the fewest votes, whether or not the earlier rounds spare them.
+pub fn Count.last_placed(self) -> List<Candidate> {
+  last_placed(@candidates(:hopeful), @tally().held)
+}
+
 fn Pile.is_with(self, candidate: Candidate) -> Bool { @ranking.first() == candidate }
 
 fn votes_with(piles: [Pile], candidate: Candidate) -> Nat {

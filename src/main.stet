@@ -1,9 +1,9 @@
-// tiefall BALLOTS --seats N [--rounds [--lost NAME]...]
+// tiefall BALLOTS --seats N [--ties RULE] [--rounds [--lost NAME]...]
 import cli
 import io
 import system
 import ./ballot_file
-import ./election { Positive }
+import ./election { Positive, TieRule }
 import ./report
 import ./sheet
 
@@ -11,17 +11,19 @@ import ./sheet
 data Options {
   ballots: cli.FileOrDash,  // the file of ballots, or - for standard input
   seats: Positive,          // how many seats to fill
+  ties: TieRule = :lot,     // whether to look at the earlier rounds before drawing a lot
   rounds: Bool,             // show one count round by round, up to its next tie
   lost: List<Text>,         // with --rounds, who lost each lot so far, in order
 } where rounds or lost.is_empty(), "--lost needs --rounds"
 
 Options is cli.Cli {
-  ballots as "BALLOTS", seats as "-s --seats N", lost as "--lost NAME"
+  ballots as "BALLOTS", seats as "-s --seats N", ties as "--ties RULE", lost as "--lost NAME"
 }
 
 fn run(options: Options) -> Text {
   file = io.reader_or_stdin(options.ballots.path()).read_all()
-  election = ballot_file.parse(file, options.seats)
+  var election = ballot_file.parse(file, options.seats)
+  election.tie_rule = options.ties
   if options.rounds { sheet.write(election, options.lost) } else { report.write(election) }
 }
 

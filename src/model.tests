@@ -64,7 +64,7 @@ pub fn Value.percent(self) -> Text {
   if tenths == 1000 { ">99.9%" } else { "{tenths / 10}.{tenths % 10}%" }
 }
 
-data Paper { ranking: Ranking, value: Value }
+pub data Paper { ranking: Ranking, value: Value }
 
 data Room {
   papers: List<Paper>,
@@ -93,6 +93,7 @@ pub data Round {
   quota: Int,
   votes: Map<Candidate, Value>,
   exhausted: Value,
+  papers: List<Paper>,
   last: List<Candidate> = [],  // if someone has to go out
   looks: List<Look> = [],
   event: Event,
@@ -112,6 +113,44 @@ fn as_shown(rounds: [Round]) -> List<Round> {
   }
 
   shown
+}
+
+// Two ways of reaching a lot are one tie if they agree on all of this.
+pub data Situation {
+  running: List<Candidate>,
+  winners: Board,
+  votes_by_ranking: Map<Ranking, Text>,
+  behind: List<(Candidate, Candidate)>,  // each pair in which the rounds put the first lower
+}
+
+// Describes the last of these rounds.
+pub fn situation(rounds: [Round], tie_rule: TieRule) -> Situation {
+  now = rounds[rounds.size - 1]
+  var totals = Map<Ranking, Value>(), behind = List<(Candidate, Candidate)>()
+  for paper in now.papers.filter(paper => not paper.value.top.is_zero()) {
+    edit total = totals.get_or_insert(paper.ranking.filter(each => now.running.has(each)), whole(0))
+    total = total.plus(paper.value)
+  }
+
+  for one in now.running {
+    for other in now.running {
+      apart = rounds.filter_map(round => {
+        (its, others) = (round.votes[one], round.votes[other])
+        if its.is_below(others) or others.is_below(its) { its.is_below(others) } else { none }
+      })
+
+      is_behind = match tie_rule {
+        :lot => none
+        :backward => apart.last()
+        :forward => apart.first()
+      }
+
+      if is_behind == true { behind.push((one, other)) }
+    }
+  }
+
+  votes_by_ranking = Map.of_pairs(totals.map((ranking, total) => (ranking, "{total}")))
+  Situation { running: now.running, winners: now.winners, votes_by_ranking, behind }
 }
 
 pub fn histories(election: Election) -> List<History> {
@@ -152,6 +191,7 @@ fn Room.round(self, losers: List<Candidate>, event: Event) -> Round {
     quota: @quota,
     votes: Map.of(@running, candidate => (candidate, @votes(candidate))),
     exhausted: @votes(none),
+    papers: @papers,
     event,
   }
 }

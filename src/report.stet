@@ -95,7 +95,9 @@ pub fn heading(election: Election) -> Text {
   ballots = election.ballots_cast().with_noun("ballot")
   candidates = election.names.size.with_noun("candidate")
   seats = election.seats.with_noun("seat")
-  "{ballots}, {candidates}, {seats}. The quota is {Count.start(election).quota()}.\n"
+  totals = "{ballots}, {candidates}, {seats}. The quota is {Count.start(election).quota()}.\n"
+  if election.tie_rule == :lot { return totals }
+  "{totals}Ties are broken {election.tie_rule.name}, then by lot.\n"
 }
 
 // Lines up columns, below a heading.
@@ -150,6 +152,11 @@ fn Report.situation(self, id: TieId) -> Text {
   noun = if votes == Fraction.whole(1) { "vote" } else { "votes" }
 
   var text = "Tie {entry.number}: {@election.names_of(tied)}, with {votes} {noun} each\n"
+  spared = tie.count.last_placed().filter(candidate => not tied.has(candidate))
+  if not spared.is_empty() {
+    text += "  Spared by earlier rounds: {@election.names_of(spared)}\n"
+  }
+
   text += "  Chance that it comes up: {entry.chance} ({entry.chance.percent()})\n"
   for (label, standing) in [("elected", Standing.elected), ("out", Standing.eliminated)] {
     decided = tie.count.candidates(standing)

@@ -1,5 +1,6 @@
+import ./election { TieRule }
 import ./model { History, Round, Value }
-import ./samples { Sketch, election_of, forked_election, hard_cases, lookalikes }
+import ./samples { Sketch, close_election, election_of, forked_election, hard_cases, lookalikes }
 
 test "the likeliest candidates and boards come first" {
   expect write(election_of(1, "Cy, Bo, Ada; Ada > Bo; Bo > Ada; Cy > Ada")).starts_with("""
@@ -119,12 +120,14 @@ fn check_ties_differ(election: Election) {
 }
 
 test "no two ties are described alike" (sketch: Sketch, seed: u64) {
-  check_ties_differ(sketch.election())
-  check_ties_differ(forked_election(seed))
+  tie_rule = each(TieRule.all)
+  check_ties_differ(sketch.election(tie_rule))
+  check_ties_differ(forked_election(seed, tie_rule))
+  check_ties_differ(close_election(seed, tie_rule))
 }
 
 // What the report should say, by the slow count. Only the ties' numbers come from the real report,
-// since the slow count can't tell which situations are merged.
+// and each of those has to go with just one of the slow count's situations.
 type ModelReport {
   election: Election,
   histories: List<History>,
@@ -144,14 +147,22 @@ fn ModelReport.new(election: Election) -> ModelReport {
   real = Report(election)
   var tie_numbers = Map<List<Candidate>, Int>(), tie_rounds = Map<List<Candidate>, Round>()
   var tie_parts = Map<Int, Int>(), arrivals = Set<(Int, Candidate, Int)>()
+  var situations = Map<Int, model.Situation>()
   for history in histories {
     var stop = copy real.draws.first
     var last_lot: (Int, Candidate)? = none
-    for round in history.shown_rounds() {
+    rounds = history.shown_rounds()
+    for at, round in rounds {
       if round.event is not :draw(_, _) | :clear(_) { continue }
 
       :tie(id) = stop else panic("the slow count has a tie here")
       number = real.tie_entries[id].number
+      if not tie_numbers.has(round.losers) {
+        situation = model.situation(rounds[..=at], election.tie_rule)
+        expect situations.all((other, known) => (other == number) == (known == situation))
+        situations[number] = situation
+      }
+
       tie_numbers[round.losers] = number
       tie_parts.get_or_insert(number, 0) += model.parts / history.one_in
       tie_rounds[round.losers] = round
@@ -247,6 +258,11 @@ fn ModelReport.situation(self, round: Round, tied: [Candidate]) -> Text {
 
   var text = "Tie {number}: {@election.names_of(tied)}, with "
   text += if votes == "1 votes" { "1 vote each\n" } else { "{votes} each\n" }
+  if round.looks.size > 0 {
+    spared = round.last.filter(each => not tied.has(each))
+    text += "  Spared by earlier rounds: {@election.names_of(spared)}\n"
+  }
+
   text += "  Chance that it comes up: {chance} ({chance.percent()})\n"
   if round.winners.size > 0 {
     text += "  Already elected: {@election.names_of(round.winners)}\n"
@@ -295,17 +311,20 @@ fn ModelReport.text(self) -> Text {
 
 test "every figure in the report is the slow count's" (sketch: Sketch) {
   set_time_limit(120s)
-  expect write(sketch.election()) == ModelReport(sketch.election()).text()
+  election = sketch.election(each(TieRule.all))
+  expect write(election) == ModelReport(election).text()
 }
 
 test "every figure in the report is the slow count's in the hard cases" {
-  for election in hard_cases() { expect write(election) == ModelReport(election).text() }
+  for election in hard_cases(each(TieRule.all)) {
+    expect write(election) == ModelReport(election).text()
+  }
 }
 
 test "every figure in the report is the slow count's where ties look alike" {
   var with_lookalikes = 0, with_several_ways = 0
   for seed in 0..150 {
-    election = forked_election(u64(seed))
+    election = forked_election(u64(seed), :lot)
     report = write(election)
     expect report == ModelReport(election).text()
     if report.contains("Comes straight after") { with_lookalikes += 1 }
@@ -313,4 +332,22 @@ test "every figure in the report is the slow count's where ties look alike" {
   }
 
   expect with_lookalikes >= 10 and with_several_ways >= 1  // Or this wouldn't be a test of them.
+}
+
+test "every figure in the report is the slow count's where earlier rounds narrow the ties" {
+  tie_rule = each(TieRule.backward, TieRule.forward)
+  elections = List.filled_by(400, seed => close_election(u64(seed), tie_rule))
+    + List.filled_by(150, seed => forked_election(u64(seed), tie_rule))
+
+  var with_spared = 0, with_lookalikes = 0, with_several_ways = 0
+  for election in elections {
+    report = write(election)
+    expect report == ModelReport(election).text()
+    if report.contains("Spared by") { with_spared += 1 }
+    if report.contains("Comes straight after") { with_lookalikes += 1 }
+    if report.contains(" out, or tie ") { with_several_ways += 1 }
+  }
+
+  // Or this wouldn't be a test of them.
+  expect with_spared >= 10 and with_lookalikes >= 10 and with_several_ways >= 1
 }

@@ -49,7 +49,7 @@ pub const lookalikes = """
 
 // Returns an election for two seats in which the order of going out matters. C0 is a vote short of
 // a quota, and gets it from whichever of C1 and C2 goes out first.
-pub fn forked_election(seed: u64) -> Election {
+pub fn forked_election(seed: u64, tie_rule: TieRule) -> Election {
   var rng = random.new(seed), ballots = List<Ballot>()
   for favorite in 1..7 {
     var ranking: Ranking = if favorite <= 2 { [favorite, 0] } else { [favorite] }
@@ -58,7 +58,7 @@ pub fn forked_election(seed: u64) -> Election {
   }
 
   ballots.push(Ballot { ranking: [0], copies: ballots.sum(ballot => ballot.copies) / 2 })
-  Election { names: List.filled_by(7, at => "C{at}"), ballots, seats: 2 }
+  Election { names: List.filled_by(7, at => "C{at}"), ballots, seats: 2, tie_rule }
 }
 
 // Returns an election in which seven candidates start close together and gain a vote at a time, so
@@ -77,8 +77,8 @@ pub fn close_election(seed: u64, tie_rule: TieRule) -> Election {
 }
 
 // Elections that a generated one seldom resembles.
-pub fn hard_cases() -> List<Election> {
-  [
+pub fn hard_cases(tie_rule: TieRule) -> List<Election> {
+  elections = [
     election_of(1, "A, B, C; A; B; C"),  // one lot after another
     election_of(2, "A, B, C, D; 5: A"),  // Someone with no votes is needed for a seat.
     election_of(2, "A, B, C, D; A; B"),  // Those with no votes can only just be spared.
@@ -92,4 +92,6 @@ pub fn hard_cases() -> List<Election> {
     election_of(2, "A, B, C, P, Q, X, Y, Z; 7: A; X>A>B; Y>A>C; Z>A; 4: B; 3: C; 2: P > Q; 2: Q"),
     election_of(2, "A, B; A"),  // nothing to count
   ]
+
+  elections.map(election => Election { ..election, tie_rule })
 }

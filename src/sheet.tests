@@ -131,7 +131,7 @@ fn check_sheets(election: Election) {
 test "every sheet is the slow count's" (sketch: Sketch) { check_sheets(sketch.election()) }
 
 test "every sheet is the slow count's in the hard cases" {
-  for election in hard_cases() { check_sheets(election) }
+  for election in hard_cases(:lot) { check_sheets(election) }
 }
 
 test "each lot takes the next name" {
