@@ -266,7 +266,7 @@ spec fn level_with(candidate: Int, hopefuls: [Int], held: [Nat]) -> [Int] {
 }
 
 // Returns those of the hopefuls who hold the fewest votes.
-fn last_placed(hopefuls: [Candidate], held: [Nat]) -> List<Candidate> {
+pub fn last_placed(hopefuls: [Candidate], held: [Nat]) -> List<Candidate> {
   require every candidate in hopefuls { candidate < held.size }
   claim if result.size > 0 { result == level_with(result[0], hopefuls, held) }
   claim every one in result {
@@ -357,7 +357,7 @@ pub fn Count.next_step(self) -> Step {
 }
 
 // Returns all the hopefuls with the fewest votes, whether or not the earlier rounds spare them.
-pub fn Count.last_placed(self) -> List<Candidate> {
+pub fn Count.last_hopefuls(self) -> List<Candidate> {
   last_placed(@candidates(:hopeful), @tally().held)
 }
 

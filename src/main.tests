@@ -229,3 +229,126 @@ test "ties are listed apart if the rounds before them give different orders" wit
 
     """)
 }
+
+test "--rounds names the round that settles a tie" with scenarios {
+  check_output("--seats 2 --ties forward --rounds", overtaken, """
+    19 ballots, 4 candidates, 2 seats. The quota is 7.
+    Ties are broken forward, then by lot.
+
+    Round 1
+      Ada  4
+      Bo   10
+      Cy   2
+      Di   3
+      Bo has a quota, and is elected.
+      16 held + 3 transferred + 0 exhausted = 19
+
+    Round 2
+      Ada  4
+      Bo   7      elected
+      Cy   3 1/2
+      Di   4 1/2
+      Cy is last, and is out.
+      15 1/2 held + 3 1/2 transferred + 0 exhausted = 19
+
+    Round 3
+      Ada  5 1/2
+      Bo   7      elected
+      Di   5 1/2
+      Tied for last: Ada, Di.
+      Fewest in round 1: Di.
+      Di is out.
+      12 1/2 held + 5 1/2 transferred + 1 exhausted = 19
+
+    The board: Ada, Bo
+
+    """)
+}
+
+test "--rounds names each round that narrows a tie, and takes no name for it" with scenarios {
+  ballots = "Ada, Bo, Cy, Di, Ed, Flo; 6: Ada > Bo; 8: Bo > Cy > Di; 2: Cy > Di > Ed; 2: Cy > Ada > Di; 4: Di > Bo; Ed > Di; Flo > Di"
+  check_output("--seats 1 --ties backward --rounds --lost Flo", ballots, """
+    24 ballots, 6 candidates, 1 seat. The quota is 13.
+    Ties are broken backward, then by lot.
+
+    Round 1
+      Ada  6
+      Bo   8
+      Cy   4
+      Di   4
+      Ed   1
+      Flo  1
+      Tied for last: Ed, Flo.
+      Flo loses the lot, and is out.
+      23 held + 1 transferred + 0 exhausted = 24
+
+    Round 2
+      Ada  6
+      Bo   8
+      Cy   4
+      Di   5
+      Ed   1
+      Ed is last, and is out.
+      23 held + 1 transferred + 0 exhausted = 24
+
+    Round 3
+      Ada  6
+      Bo   8
+      Cy   4
+      Di   6
+      Cy is last, and is out.
+      20 held + 4 transferred + 0 exhausted = 24
+
+    Round 4
+      Ada  8
+      Bo   8
+      Di   8
+      Tied for last: Ada, Bo, Di.
+      Fewest in round 3: Ada, Di.
+      Fewest in round 2: Di.
+      Di is out.
+      16 held + 8 transferred + 0 exhausted = 24
+
+    Round 5
+      Ada  8
+      Bo   12
+      Ada is last, and is out.
+      12 held + 8 transferred + 4 exhausted = 24
+
+    The board: Bo
+
+    """)
+}
+
+test "--rounds stops at a lot among candidates who have always been level" with scenarios {
+  ballots = "Ada, Bo, Cy, Di, Ed, Flo, Gus, Hal, Ida, Jo, Kit; 5: Ada; 5: Bo; 5: Cy; 5: Di; 5: Ed; 5: Flo; 5: Gus; 5: Hal; 5: Ida; 5: Jo; 5: Kit"
+  check_output("--seats 1 --ties backward --rounds", ballots, """
+    55 ballots, 11 candidates, 1 seat. The quota is 28.
+    Ties are broken backward, then by lot.
+
+    Round 1
+      Ada  5
+      Bo   5
+      Cy   5
+      Di   5
+      Ed   5
+      Flo  5
+      Gus  5
+      Hal  5
+      Ida  5
+      Jo   5
+      Kit  5
+      Tied for last: Ada, Bo, Cy, Di, Ed, Flo, Gus, Hal, Ida, Jo, Kit.
+      55 held + 0 transferred + 0 exhausted = 55
+
+    A lot is needed. It changes the odds, so members should witness it.
+
+    """)
+}
+
+test "--lost can't name someone whom the earlier rounds spared" with scenarios {
+  with_tool(() => {
+    expect run_with("--seats 2 --ties backward --rounds --lost Cy", caught_up)
+      == CommandResult { exit_code: 2, stderr: "tiefall: \"Cy\" isn't in the tie between Bo, Di\n" }
+  })
+}

@@ -152,7 +152,7 @@ fn Report.situation(self, id: TieId) -> Text {
   noun = if votes == Fraction.whole(1) { "vote" } else { "votes" }
 
   var text = "Tie {entry.number}: {@election.names_of(tied)}, with {votes} {noun} each\n"
-  spared = tie.count.last_placed().filter(candidate => not tied.has(candidate))
+  spared = tie.count.last_hopefuls().filter(candidate => not tied.has(candidate))
   if not spared.is_empty() {
     text += "  Spared by earlier rounds: {@election.names_of(spared)}\n"
   }

@@ -1,6 +1,6 @@
 // Writes out one count round by round, given who has lost the lots so far.
 import ./ballot_file
-import ./count { Count }
+import ./count { Count, Tally, last_placed }
 import ./draws
 import ./election { Candidate, Election }
 import ./fraction { Fraction }
@@ -39,6 +39,29 @@ fn balance(count: Count) -> Text {
   "  {held} held + {transferred} transferred + {exhausted} exhausted = {count.cast}\n"
 }
 
+// Names all who are last, and then those who stay in the tie after each round that narrows it.
+// `rounds` has the votes as each round began. They're all level in the last, which is this one.
+fn tie_for_last(election: Election, rounds: [Tally], last: [Candidate]) -> Text {
+  indexes = List.filled_by(rounds.size, index => index)
+  looked_at: List<Int> = match election.tie_rule {
+    :lot => []
+    :backward => indexes.reversed()
+    :forward => indexes
+  }
+
+  var text = "  Tied for last: {election.names_of(last)}.\n", tied = copy last
+  for index in looked_at {
+    fewest = last_placed(tied, rounds[index].held)
+    if fewest != tied {
+      text += "  Fewest in round {index + 1}: {election.names_of(fewest)}.\n"
+    }
+
+    tied = fewest
+  }
+
+  text
+}
+
 fn find_loser(election: Election, tied: [Candidate], name: Str) -> Candidate {
   if ballot_file.find_candidate(election.names, name) is some(loser) and tied.has(loser) {
     return loser
@@ -63,7 +86,8 @@ fn advice(count: Count) -> Text {
 pub fn write(election: Election, losers: [Text]) -> Text {
   claim terminates
 
-  var count = Count.start(election), round = 1, lots_drawn = 0
+  var count = Count.start(election), lots_drawn = 0
+  var rounds: List<Tally> = [count.tally()]
   var text = "{report.heading(election)}\nRound 1\n{standings(election, count)}"
   loop {
     decreases count.position().moves_left()
@@ -74,7 +98,13 @@ pub fn write(election: Election, losers: [Text]) -> Text {
         count.elect(winner)
       }
       :eliminate(loser) => {
-        text += "  {election.names[loser]} is last, and is out.\n"
+        last = count.last_hopefuls()
+        text += if last.size == 1 {
+          "  {election.names[loser]} is last, and is out.\n"
+        } else {
+          "{tie_for_last(election, rounds, last)}  {election.names[loser]} is out.\n"
+        }
+
         count.eliminate(loser)
       }
       :draw(tied) if not count.doomed().is_empty() => {
@@ -82,7 +112,7 @@ pub fn write(election: Election, losers: [Text]) -> Text {
         count.lose_lot(tied[0])
       }
       :draw(tied) => {
-        text += "  Tied for last: {election.names_of(tied)}.\n"
+        text += tie_for_last(election, rounds, count.last_hopefuls())
         name = losers.get(lots_drawn) else return "{text}{balance(count)}\n{advice(count)}\n"
         loser = find_loser(election, tied, name)
         text += "  {election.names[loser]} loses the lot, and is out.\n"
@@ -92,8 +122,8 @@ pub fn write(election: Election, losers: [Text]) -> Text {
       :transfer => {
         text += balance(count)
         count.transfer()
-        round += 1
-        text += "\nRound {round}\n{standings(election, count)}"
+        rounds.push(count.tally())
+        text += "\nRound {rounds.size}\n{standings(election, count)}"
       }
       :finish(board) => {
         if losers.get(lots_drawn) is some(name) { fail WrongLoser.no_lot_left(name) }

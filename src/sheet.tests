@@ -1,5 +1,6 @@
+import ./election { TieRule }
 import ./model { History, Round, whole }
-import ./samples { Sketch, election_of, hard_cases }
+import ./samples { Sketch, close_election, election_of, hard_cases }
 
 const fractional = "A, B, C; 4: A > B; 2: A > C; A; 2: B; 3: C"
 const tied = "A, B, C, D, E; A > C; B > C; 2: C"
@@ -71,11 +72,23 @@ fn model_balance(election: Election, round: Round, won: [Candidate], lost: [Cand
   "  {held} held + {moving} transferred + {round.exhausted} exhausted = {cast}\n"
 }
 
+fn model_tie(election: Election, round: Round) -> Text {
+  var text = "  Tied for last: {election.names_of(round.last)}.\n"
+  for look in round.looks {
+    text += "  Fewest in round {look.round_number}: {election.names_of(look.fewest)}.\n"
+  }
+
+  text
+}
+
 fn model_decision(election: Election, round: Round) -> Text {
   names = election.names
   match round.event {
     :elect(won) => won.map(winner => "  {names[winner]} has a quota, and is elected.\n").join("")
       + model_balance(election, round, won, [])
+    :eliminate(loser) if round.last.size > 1 =>
+      "{model_tie(election, round)}  {names[loser]} is out.\n"
+        + model_balance(election, round, [], [loser])
     :eliminate(loser) =>
       "  {names[loser]} is last, and is out.\n" + model_balance(election, round, [], [loser])
     :draw(_, loser) =>
@@ -102,8 +115,8 @@ fn model_sheets(election: Election) -> Map<List<Text>, Text> {
       if at > 0 and round.event == :finish { break }
 
       text += "\nRound {at + 1}\n{model_table(election, round)}"
-      if round.event is :draw(last, loser) {
-        text += "  Tied for last: {election.names_of(last)}.\n"
+      if round.event is :draw(_, loser) {
+        text += model_tie(election, round)
         if not sheets.has(lost) {
           advice = model_advice(model.verdict(histories, round.losers))
           sheets[lost] =
@@ -128,10 +141,22 @@ fn check_sheets(election: Election) {
   for lost, sheet in model_sheets(election) { expect write(election, lost) == sheet }
 }
 
-test "every sheet is the slow count's" (sketch: Sketch) { check_sheets(sketch.election()) }
+test "every sheet is the slow count's" (sketch: Sketch) {
+  check_sheets(sketch.election(each(TieRule.all)))
+}
 
 test "every sheet is the slow count's in the hard cases" {
-  for election in hard_cases(:lot) { check_sheets(election) }
+  for election in hard_cases(each(TieRule.all)) { check_sheets(election) }
+}
+
+test "every sheet is the slow count's where earlier rounds narrow the ties" {
+  tie_rule = each(TieRule.backward, TieRule.forward)
+  for seed in 0..400 { check_sheets(close_election(u64(seed), tie_rule)) }
+}
+
+test "candidates with no votes take up one of the rounds that are looked at" {
+  election = election_of(1, "A, B, C, X, Y, Z; 3: A; 2: B; C > B", :backward)
+  expect write(election, []).contains("  Tied for last: A, B.\n  Fewest in round 2: B.\n")
 }
 
 test "each lot takes the next name" {

@@ -9,10 +9,12 @@ candidates() {
 
 # All twelve candidates tie in every round, so each set of five is equally likely.
 { candidates 12; seq -f '5: C%g' 12; } > all_tied
-"$PROGRAM" all_tied --seats 5 > out
-test "$(grep -c '^  C[0-9]* *5/12 ' out)" = 12
-test "$(grep -c '^  Board [0-9]* *1/792 ' out)" = 792
-grep -qx 'Draws to witness: 2,510' out
+for rule in lot backward forward; do
+  "$PROGRAM" all_tied --seats 5 --ties $rule > out
+  test "$(grep -c '^  C[0-9]* *5/12 ' out)" = 12
+  test "$(grep -c '^  Board [0-9]* *1/792 ' out)" = 792
+  grep -qx 'Draws to witness: 2,510' out
+done
 
 # Three slates of ten. Most candidates have no votes until their turn comes.
 {
