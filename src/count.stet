@@ -3,7 +3,7 @@ import big { Nat }
 import ./election { Ballot, Board, Candidate, Election, Positive, Ranking, TieRule }
 import ./fraction { divide_exactly }
 import ./precedence { Precedence }
-import ./rules { Paper, Position, droop_quota, still_hopeful, worth_like }
+import ./rules { Paper, Position, droop_quota, narrowed, still_hopeful, worth_like }
 
 pub type Standing = hopeful | elected | eliminated
 
@@ -45,6 +45,7 @@ pub type Count {
     every candidate in pile.ranking { candidate < @standings.size }
   }
   claim @is_transfer_due or every pile in @piles { pile.is_in_play(@standings) }
+  claim @precedence.has_room_for(@standings.size)
   claim every method { @cast == old @cast and @seats == old @seats }
 
 spec fn as_papers(piles: [Pile]) -> [Paper] {
@@ -60,6 +61,8 @@ pub spec fn Count.position(self) -> Position {
     papers: as_papers(@piles),
     scale: @scale.value(),
     is_transfer_due: @is_transfer_due,
+    tie_rule: @precedence.rule,
+    rounds: @precedence.as_rounds(),
   }
 }
 
@@ -94,7 +97,10 @@ pub fn Count.start(election: Election) -> Count {
 
   var count =
     first_count(election.sorted_ballots(), election.names.size, election.seats, election.tie_rule)
+  spec before = count.position()
+  prove before.is_like(rules.before_round_one(election))
   count.begin_round()
+  proof rules.round_begins_alike(count.position(), before, rules.before_round_one(election))
   count
 }
 
@@ -301,10 +307,11 @@ spec fn Count.is_last(self, candidate: Candidate) -> Bool {
   }
 }
 
-// Nobody has a quota, and these are exactly the hopefuls with the fewest votes.
+// Nobody has a quota, and these are what the rounds leave of the hopefuls with the fewest votes.
 spec fn Count.may_go_out(self, losers: [Candidate]) -> Bool {
-  (every loser in losers { @is_last(loser) }) and every candidate, _ in @standings {
-    not @has_quota(candidate) and (losers.has(candidate) or not @is_last(candidate))
+  last = @position().last_placed()
+  losers == narrowed(last, @precedence.as_rounds()) and every candidate, _ in @standings {
+    not @has_quota(candidate) and last.has(candidate) == @is_last(candidate)
   }
 }
 
@@ -335,6 +342,7 @@ pub fn Count.next_step(self) -> Step {
   tally = @tally()
   quota = @quota_units()
   hopefuls = @candidates(:hopeful)
+  prove every each in hopefuls { each < tally.held.size }
   prove hopefuls == @position().hopefuls()
   prove every each in hopefuls { tally.held[each].value() == @position().votes(each) }
   if hopefuls.first_where(candidate => tally.held[candidate].compare(quota) >= 0) is some(winner) {
@@ -352,7 +360,9 @@ pub fn Count.next_step(self) -> Step {
     }
   }
 
+  proof rules.someone_stays_in_the_tie(last, @precedence.as_rounds())
   tied = @precedence.narrow(last)
+  prove tied == @position().at_risk()
   if tied.size == 1 { :eliminate(tied[0]) } else { :draw(tied) }
 }
 
@@ -492,17 +502,26 @@ pub fn Count.transfer(edit self) {
   claim @position().is_like((old self).position().transfer())
 
   @move_piles()
+  spec moved = @position()
   @begin_round()
+  proof rules.round_begins_alike(@position(), moved, (old self).position().move_papers())
 }
 
 fn Count.begin_round(edit self) {
+  claim @position().is_like((old self).position().begin_round())
+
   if @precedence.rule == :lot { return }
-  @precedence = @precedence.with_round(@candidates(:hopeful), @tally().held)
+
+  hopefuls = @candidates(:hopeful)
+  held = @tally().held
+  prove every each in hopefuls { @position().this_round().votes(each) == held[each].value() }
+  @precedence = @precedence.with_round(hopefuls, held)
+  proof rules.order_is_enough((old self).position(), @position())
 }
 
 // Moves each pile to its first hopeful candidate.
 fn Count.move_piles(edit self) {
-  claim @position().is_like((old self).position().transfer())
+  claim @position().is_like((old self).position().move_papers())
 
   var piles = List<Pile>()
   for at, pile in @piles {
@@ -516,7 +535,7 @@ fn Count.move_piles(edit self) {
     piles.push(Pile { ranking, votes: pile.votes })
   }
 
-  prove as_papers(piles) == @position().transfer().papers
+  prove as_papers(piles) == @position().move_papers().papers
   @piles = merged(piles)
   @is_transfer_due = false
   @use_largest_unit()

@@ -133,7 +133,8 @@ pub fn follow(election: Election) -> Draws {
 
 // Reordering the ballots changes no tie and no board's odds, and so nobody's chance.
 pub proof fn ballot_order_is_ignored(a: Election, b: Election) {
-  require a.names == b.names, a.seats == b.seats, is_permutation(a.ballots, b.ballots)
+  require a.names == b.names, a.seats == b.seats, a.tie_rule == b.tie_rule
+  require is_permutation(a.ballots, b.ballots)
   claim if follow(a) returns one and follow(b) returns other { identical(one, other) }
 
   sorting_forgets_order(a, b)
@@ -356,7 +357,7 @@ pub proof fn rigging_gains_nothing(draws: Draws, id: TieId, loser: Int, event: E
   tie = draws.ties[id]
   prove is_followed(draws.ties, tie)
   odds_follow_rules(draws, :tie(id), tie.count.value, event)
-  if position.last_placed().find(loser) is some(at) {
+  if position.at_risk().find(loser) is some(at) {
     branch = tie.branches[at]
     branch_keeps_odds(draws, id, at, event)
     odds_follow_rules(draws, branch.next, after_lot(tie.count.value, branch.loser), event)

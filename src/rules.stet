@@ -1,16 +1,44 @@
 // The association's rules, for the claims to hold the code to. Nothing here runs. It takes no
-// shortcuts: papers are never merged, and numbers are never reduced.
+// shortcuts: papers are never merged, numbers are never reduced, and rounds are kept whole.
 import ./count { Standing }
-import ./election { Election, Ranking }
-import ./ratio { Ratio, average, one, zero }
+import ./election { Election, Ranking, TieRule }
+import ./ratio { Ratio, average }
 
-part proofs/doomed, proofs/rules
+part proofs/doomed, proofs/rounds, proofs/rules
 
 // A ballot, or several identical ones. It's with the first candidate of its ranking.
 pub spec data Paper { ranking: Ranking, value: Int }
 
 pub spec fn Paper.is_with(self, candidate: Int) -> Bool {
   @ranking.size > 0 and @ranking[0] == candidate
+}
+
+// What each candidate held as a round began.
+pub spec data Round { held: List<Int> }
+
+pub spec fn Round.votes(self, candidate: Int) -> Int { @held.get(candidate) else 0 }
+
+pub spec fn Round.is_fewest(self, tied: [Int], candidate: Int) -> Bool {
+  every other in tied { @votes(candidate) <= @votes(other) }
+}
+
+pub spec fn Round.fewest(self, tied: [Int]) -> [Int] { tied.filter(each => @is_fewest(tied, each)) }
+
+// At each round in turn, only those with the fewest votes stay in the tie.
+pub spec fn narrowed(tied: [Int], rounds: [Round]) -> [Int] {
+  decreases rounds.size
+  claim every each in result { tied.has(each) }
+
+  if rounds.size == 0 { tied } else { narrowed(rounds[0].fewest(tied), rounds[1..]) }
+}
+
+// Puts a new round among those that a tie looks at.
+pub spec fn with_latest(rounds: [Round], latest: Round, tie_rule: TieRule) -> [Round] {
+  match tie_rule {
+    :lot => rounds
+    :backward => [latest] + rounds
+    :forward => rounds + [latest]
+  }
 }
 
 // A count in progress. A value of `scale` is one vote.
@@ -21,13 +49,19 @@ pub spec data Position {
   papers: List<Paper>,
   scale: Int,
   is_transfer_due: Bool,
+  tie_rule: TieRule,
+  // The rounds that a tie looks at, in that order. This one is among them, but can't narrow its own
+  // tie.
+  rounds: List<Round>,
 }
 
 pub spec fn droop_quota(cast: Int, seats: Int) -> Int {
   if seats > 0 { cast / (seats + 1) + 1 } else { 0 }
 }
 
-pub spec fn start(election: Election) -> Position {
+pub spec fn start(election: Election) -> Position { before_round_one(election).begin_round() }
+
+pub spec fn before_round_one(election: Election) -> Position {
   Position {
     seats: election.seats,
     quota: droop_quota(election.ballots.sum(ballot => ballot.copies), election.seats),
@@ -35,6 +69,8 @@ pub spec fn start(election: Election) -> Position {
     papers: election.ballots.map(ballot => Paper { ranking: ballot.ranking, value: ballot.copies }),
     scale: 1,
     is_transfer_due: false,
+    tie_rule: election.tie_rule,
+    rounds: [],
   }
 }
 
@@ -85,12 +121,19 @@ pub spec fn Position.last_placed(self) -> [Int] {
   @hopefuls().filter(each => @is_last(each))
 }
 
+// Those who are last, and whom the earlier rounds don't spare.
+pub spec fn Position.at_risk(self) -> [Int] {
+  claim every each in result { @is_hopeful(each) }
+
+  narrowed(@last_placed(), @rounds)
+}
+
 pub spec type Move = finish | elect(Int) | transfer | eliminate_one_of(List<Int>)
 
 pub spec fn Position.next_move(self) -> Move {
   if @is_over() { return :finish }
   if @first_with_quota() is some(winner) { return :elect(winner) }
-  if @is_transfer_due { :transfer } else { :eliminate_one_of(@last_placed()) }
+  if @is_transfer_due { :transfer } else { :eliminate_one_of(@at_risk()) }
 }
 
 pub spec fn Position.may_lose(self, candidate: Int) -> Bool {
@@ -139,7 +182,7 @@ pub spec fn still_hopeful(ranking: Ranking, standings: [Standing]) -> Ranking {
 }
 
 // Each paper goes, at its whole value, to the next hopeful that it names.
-pub spec fn Position.transfer(self) -> Position {
+pub spec fn Position.move_papers(self) -> Position {
   papers = @papers.map(paper => Paper {
     ranking: still_hopeful(paper.ranking, @standings),
     value: paper.value,
@@ -148,18 +191,59 @@ pub spec fn Position.transfer(self) -> Position {
   Position { ..self, papers, is_transfer_due: false }
 }
 
+pub spec fn Position.this_round(self) -> Round {
+  opaque
+
+  claim every each in 0..@standings.size { result.votes(each) == @votes(each) }
+
+  Round { held: @candidates().map(each => @votes(each)) }
+}
+
+pub spec fn Position.begin_round(self) -> Position {
+  Position { ..self, rounds: with_latest(@rounds, @this_round(), @tie_rule) }
+}
+
+pub spec fn Position.transfer(self) -> Position { @move_papers().begin_round() }
+
+// One has fewer votes than the other in the first of these rounds that separates them.
+pub spec fn is_behind(rounds: [Round], one: Int, other: Int) -> Bool {
+  first = rounds.first() else return false
+  if first.votes(one) == first.votes(other) {
+    is_behind(rounds[1..], one, other)
+  } else {
+    first.votes(one) < first.votes(other)
+  }
+}
+
+// Both lists of rounds put the hopefuls in the same order, with the same ones level.
+pub spec fn order_alike(a: [Round], b: [Round], standings: [Standing]) -> Bool {
+  opaque
+
+  claim if a == b { result }
+
+  every one in 0..standings.size {
+    every other in 0..standings.size {
+      if standings[one] == :hopeful and standings[other] == :hopeful {
+        is_behind(a, one, other) == is_behind(b, one, other)
+      }
+    }
+  }
+}
+
 // The value of the papers that have the same ranking as the sample.
 pub spec fn worth_like(papers: [Paper], sample: Paper) -> Int {
   papers.sum(paper => if paper.ranking == sample.ranking { paper.value } else { 0 })
 }
 
 // It's the same situation: every ranking has the same number of votes, however they're bundled and
-// whatever their unit.
+// whatever their unit, and the rounds put the hopefuls in the same order.
 pub spec fn Position.is_like(self, other: Position) -> Bool {
   @seats == other.seats
     and @quota == other.quota
     and @standings == other.standings
     and @is_transfer_due == other.is_transfer_due
+    and @tie_rule == other.tie_rule
+    and order_alike(@rounds, other.rounds, @standings)
     and @scale > 0
     and other.scale > 0
     and every sample: Paper {
@@ -180,7 +264,7 @@ pub spec fn Event.happens_with(self, board: [Int]) -> Bool {
 
 // Its chance, once the board is known.
 pub spec fn Event.given(self, board: [Int]) -> Ratio {
-  if @happens_with(board) { one() } else { zero() }
+  if @happens_with(board) { ratio.one() } else { ratio.zero() }
 }
 
 // The event's chance, when every lot is fair and eliminates one candidate.

@@ -14,6 +14,8 @@ pub spec fn Position.can_clear(self) -> Bool {
     paper.value >= 0 and (paper.ranking.size == 0 or @is_hopeful(paper.ranking[0]))
   })
     and (every each in @candidates() { not @is_hopeful(each) or @votes(each) < @quota * @scale })
+    and @scale > 0
+    and @quota > 0
     and @number(:elected) < @seats <= @number(:elected) + @cleared().number(:hopeful)
 }
 
@@ -62,13 +64,25 @@ proof fn strike_out_twice(ranking: Ranking, first: [Standing], second: [Standing
   claim still_hopeful(still_hopeful(ranking, first), second) == still_hopeful(ranking, second)
 }
 
+proof fn clearing_moves_nothing(position: Position, candidate: Int) {
+  require position.can_clear()
+  claim position.cleared().move_papers().votes(candidate) == position.votes(candidate)
+
+  standings = position.cleared().standings
+  prove every paper in position.papers {
+    paper.value == 0 or still_hopeful(paper.ranking, standings).first() == paper.ranking.first()
+  } by {
+    if paper.ranking.size > 0 { no_paper_exceeds_votes(position, paper.ranking[0]) }
+  }
+}
+
 // When one of them has gone out, the rest are still in the same plight.
 proof fn one_fewer(position: Position, loser: Int) {
   require position.can_clear(), position.is_unwanted(loser)
 
   spec next = position.eliminate(loser).transfer()
   claim next.can_clear()
-  claim next.cleared().transfer() == position.cleared().transfer()
+  claim next.cleared().transfer().is_like(position.cleared().transfer())
 
   prove every each in position.candidates() { next.votes(each) == position.votes(each) } by {
     nothing_moves(position, loser, each)
@@ -81,13 +95,36 @@ proof fn one_fewer(position: Position, loser: Int) {
   } by {
     strike_out_twice(paper.ranking, next.standings, position.cleared().standings)
   }
+
+  // Going out alone adds a round, but the next has the same votes.
+  moved = position.cleared().move_papers()
+  prove next.cleared().move_papers().papers == moved.papers
+  same_papers_same_round(next.cleared().move_papers(), moved)
+  extra = position.eliminate(loser).move_papers().this_round()
+  prove every each in 0..moved.standings.size {
+    extra.votes(each) == moved.this_round().votes(each)
+  } by {
+    nothing_moves(position, loser, each)
+    clearing_moves_nothing(position, each)
+  }
+
+  repeated_round(position.rounds, extra, moved.this_round(), position.tie_rule, moved.standings)
+}
+
+proof fn same_papers_same_round(a: Position, b: Position) {
+  require a.papers == b.papers, a.standings == b.standings
+  claim a.this_round() == b.this_round()
+
+  unfold a.this_round()
+  unfold b.this_round()
 }
 
 proof fn unwanted_are_last(position: Position, loser: Int) {
   require position.can_clear(), position.is_unwanted(loser), not position.is_transfer_due
-  claim position.next_move() == :eliminate_one_of(position.last_placed())
-  claim position.last_placed().has(loser)
+  claim position.next_move() == :eliminate_one_of(position.at_risk())
+  claim position.last_placed().has(loser) and position.at_risk().size > 0
   claim every each in position.last_placed() { position.is_unwanted(each) }
+  claim every each in position.at_risk() { position.is_unwanted(each) }
 
   count_is_at_most(position.cleared().standings, position.eliminate(loser).standings)
   prove position.first_with_quota() is none
@@ -97,6 +134,7 @@ proof fn unwanted_are_last(position: Position, loser: Int) {
 
   prove position.hopefuls().has(loser)
   prove position.is_last(loser)
+  someone_stays_in_the_tie(position.last_placed(), position.rounds)
 }
 
 proof fn clearing_keeps_chances(position: Position, loser: Int, event: Event) {
@@ -109,20 +147,22 @@ proof fn clearing_keeps_chances(position: Position, loser: Int, event: Event) {
   transfer_comes_next(position.eliminate(loser), event)
   transfer_comes_next(position.cleared(), event)
   transfer_comes_next(next.cleared(), event)
+  like_chances(next.cleared().transfer(), position.cleared().transfer(), event)
   if next.candidates().first_where(each => next.is_unwanted(each)) is some(another) {
     unwanted_are_last(next, another)
-    prove every each in next.last_placed() {
+    prove every each in next.at_risk() {
       next.eliminate(each).chance(event) == next.cleared().chance(event)
     } by {
       clearing_keeps_chances(next, each, event)
     }
 
     ratio.average_of_equals(
-      next.chances_if_out(next.last_placed(), event),
+      next.chances_if_out(next.at_risk(), event),
       next.cleared().chance(event),
     )
   } else {
     prove next.cleared().standings == next.standings
+    prove position.cleared() == position.eliminate(loser)
   }
 }
 

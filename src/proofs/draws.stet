@@ -71,7 +71,7 @@ pub proof fn odds_follow_rules(draws: Draws, stop: Stop, count: Count, event: Ev
     }
 
     prove after_each(draws.ties, tie.branches, event)
-      == position.chances_if_out(position.last_placed(), event)
+      == position.chances_if_out(position.at_risk(), event)
   }
 }
 

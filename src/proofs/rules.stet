@@ -86,6 +86,7 @@ proof fn like_moves(a: Position, b: Position) {
   }
 
   filter_same(a.hopefuls(), each => a.is_last(each), each => b.is_last(each))
+  narrowed_alike(a.last_placed(), a.rounds, b.rounds, a.standings)
 }
 
 proof fn worth_after_electing(position: Position, winner: Int, sample: Paper) {
@@ -117,6 +118,7 @@ proof fn like_elections(a: Position, b: Position, winner: Int) {
   claim a.elect(winner).is_like(b.elect(winner))
 
   like_votes(a, b, winner)
+  fewer_to_order(a.rounds, b.rounds, a.standings, winner, :elected)
   prove every sample: Paper {
     worth_like(a.elect(winner).papers, sample) * (b.scale * b.votes(winner))
       == worth_like(b.elect(winner).papers, sample) * (a.scale * a.votes(winner))
@@ -132,8 +134,8 @@ proof fn like_transfers(a: Position, b: Position) {
   claim a.transfer().is_like(b.transfer())
 
   prove every sample: Paper {
-    worth_like(a.transfer().papers, sample) * b.scale
-      == worth_like(b.transfer().papers, sample) * a.scale
+    worth_like(a.move_papers().papers, sample) * b.scale
+      == worth_like(b.move_papers().papers, sample) * a.scale
   } by {
     in_proportion(
       a.papers,
@@ -143,6 +145,24 @@ proof fn like_transfers(a: Position, b: Position) {
       paper => still_hopeful(paper.ranking, a.standings) == sample.ranking,
     )
   }
+
+  like_rounds(a.move_papers(), b.move_papers())
+}
+
+proof fn like_in_turn(a: Position, b: Position, c: Position) {
+  require a.is_like(b), b.is_like(c)
+  claim a.is_like(c)
+
+  prove every sample: Paper {
+    worth_like(a.papers, sample) * c.scale == worth_like(c.papers, sample) * a.scale
+  } by {
+    prove worth_like(a.papers, sample) * b.scale == worth_like(b.papers, sample) * a.scale
+    prove worth_like(b.papers, sample) * c.scale == worth_like(c.papers, sample) * b.scale
+  }
+
+  unfold order_alike(a.rounds, b.rounds, a.standings)
+  unfold order_alike(b.rounds, c.rounds, a.standings)
+  unfold order_alike(a.rounds, c.rounds, a.standings)
 }
 
 pub proof fn each_chance_if_out(position: Position, losers: [Int], event: Event) {
@@ -175,6 +195,7 @@ pub proof fn like_chances(a: Position, b: Position, event: Event) {
     prove every loser in last {
       a.eliminate(loser).chance(event) == b.eliminate(loser).chance(event)
     } by {
+      fewer_to_order(a.rounds, b.rounds, a.standings, loser, :eliminated)
       like_chances(a.eliminate(loser), b.eliminate(loser), event)
     }
 
