@@ -4,7 +4,7 @@ import ./election { Board, Candidate, Election, sorting_forgets_order }
 import ./fraction { Fraction }
 import ./odds { Odds, add_share, certainty_of, chance_in, chance_of_board, equal_odds, only_board }
 import ./ratio { Ratio, average, total }
-import ./rules { Event }
+import ./rules { Event, Position }
 
 part proofs/draws
 
@@ -362,4 +362,38 @@ pub proof fn rigging_gains_nothing(draws: Draws, id: TieId, loser: Int, event: E
     branch_keeps_odds(draws, id, at, event)
     odds_follow_rules(draws, branch.next, after_lot(tie.count.value, branch.loser), event)
   }
+}
+
+// Whichever rounds led to a tie's situation, those in its lot were level in all of them.
+pub proof fn no_round_separates_a_lot(
+  draws: Draws,
+  id: TieId,
+  position: Position,
+  one: Branch,
+  other: Branch,
+) {
+  require id < draws.ties.size, draws.ties[id].count.position().is_like(position)
+  require draws.ties[id].branches.has(one), draws.ties[id].branches.has(other)
+  claim every round in position.rounds { round.votes(one.loser) == round.votes(other.loser) }
+
+  prove is_followed(draws.ties, draws.ties[id])
+
+  rules.like_moves(draws.ties[id].count.position(), position)
+  prove position.at_risk().has(one.loser) and position.at_risk().has(other.loser)
+  prove every round in position.rounds { round.votes(one.loser) == round.votes(other.loser) } by {
+    rules.narrowed_are_level(position.last_placed(), position.rounds, round, one.loser, other.loser)
+  }
+}
+
+// Looking back never gives a board that lots alone couldn't.
+pub proof fn looking_back_adds_no_board(election: Election, by_lot: Election, board: Board) {
+  require by_lot.names == election.names, by_lot.ballots == election.ballots
+  require by_lot.seats == election.seats, by_lot.tie_rule == :lot
+  require follow(election) returns _, follow(by_lot) returns _
+  require lists(follow(election).ties, follow(election).first, board)
+  claim lists(follow(by_lot).ties, follow(by_lot).first, board)
+
+  prove rules.start(by_lot) == rules.start(election).by_lot_alone()
+
+  listed_by_lots_alone(follow(election), follow(by_lot), rules.start(election), board)
 }

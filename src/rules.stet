@@ -4,7 +4,7 @@ import ./count { Standing }
 import ./election { Election, Ranking, TieRule }
 import ./ratio { Ratio, average }
 
-part proofs/doomed, proofs/rounds, proofs/rules
+part proofs/doomed, proofs/looking_back, proofs/rounds, proofs/rules
 
 // A ballot, or several identical ones. It's with the first candidate of its ranking.
 pub spec data Paper { ranking: Ranking, value: Int }
@@ -34,6 +34,10 @@ pub spec fn narrowed(tied: [Int], rounds: [Round]) -> [Int] {
 
 // Puts a new round among those that a tie looks at.
 pub spec fn with_latest(rounds: [Round], latest: Round, tie_rule: TieRule) -> [Round] {
+  claim if tie_rule != :lot {
+    result.has(latest) and every round in rounds { result.has(round) }
+  }
+
   match tie_rule {
     :lot => rounds
     :backward => [latest] + rounds

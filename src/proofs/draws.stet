@@ -92,3 +92,33 @@ proof fn branch_keeps_odds(draws: Draws, id: TieId, at: Int, event: Event) {
     if next is :tie(later) { only_board(draws.ties[later].odds, board, event) }
   }
 }
+
+proof fn listed_board_has_a_chance(draws: Draws, stop: Stop, board: Board) {
+  require lists(draws.ties, stop, board)
+  decreases stop.rank()
+  claim reported(draws.ties, stop, :board(board)).top > 0
+
+  if stop is :tie(id) {
+    tie = draws.ties[id]
+    prove is_followed(draws.ties, tie)
+    tie_is_average(draws, id, :board(board))
+    if tie.branches.find_where(branch => lists(draws.ties, branch.next, board)) is some(at) {
+      listed_board_has_a_chance(draws, tie.branches[at].next, board)
+      ratio.average_is_positive(after_each(draws.ties, tie.branches, :board(board)), at)
+    }
+  }
+}
+
+proof fn listed_by_lots_alone(draws: Draws, by_lot: Draws, start: Position, board: Board) {
+  require reported(draws.ties, draws.first, :board(board)) == start.chance(:board(board))
+  require reported(by_lot.ties, by_lot.first, :board(board))
+    == start.by_lot_alone().chance(:board(board))
+  require lists(draws.ties, draws.first, board)
+  claim lists(by_lot.ties, by_lot.first, board)
+
+  listed_board_has_a_chance(draws, draws.first, board)
+  rules.lots_alone_could_do_it(start, :board(board))
+  if by_lot.first is :tie(id) and id < by_lot.ties.size {
+    chance_of_board(by_lot.ties[id].odds, board)
+  }
+}

@@ -142,3 +142,13 @@ pub proof fn average_is_positive(ratios: [Ratio], at: Int) {
 
   total_without(ratios, at)
 }
+
+pub proof fn one_is_positive(ratios: [Ratio]) {
+  require average(ratios).top > 0
+  claim any each in ratios { each.top > 0 }
+
+  if ratios.size > 0 and every each in ratios { each.top == 0 } {
+    prove every each in ratios { each == zero() } by { each.is_ratio(0, 1) }
+    average_of_equals(ratios, zero())
+  }
+}

@@ -66,7 +66,7 @@ proof fn same_order(a: Int, a_other: Int, a_scale: Int, b: Int, b_other: Int, b_
   claim (a <= a_other) == (b <= b_other)
 }
 
-proof fn like_moves(a: Position, b: Position) {
+pub proof fn like_moves(a: Position, b: Position) {
   require a.is_like(b)
   claim a.next_move() == b.next_move() and a.board() == b.board()
 
