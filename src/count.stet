@@ -516,7 +516,6 @@ fn Count.begin_round(edit self) {
   held = @tally().held
   prove every each in hopefuls { @position().this_round().votes(each) == held[each].value() }
   @precedence = @precedence.with_round(hopefuls, held)
-  proof rules.order_is_enough((old self).position(), @position())
 }
 
 // Moves each pile to its first hopeful candidate.

@@ -184,8 +184,6 @@ fn Explorer.visit(edit self, count: Frozen<Count>) -> Stop {
 
   var branches = List<Branch>()
   for at, loser in tied {
-    invariant @ties.size >= (old @ties).size
-    invariant every id, tie in old @ties { identical(@ties[id], tie) }
     invariant branches.size == at
     invariant every done, branch in branches {
       branch.loser == tied[done]
@@ -202,7 +200,6 @@ fn Explorer.visit(edit self, count: Frozen<Count>) -> Stop {
   spec earlier = @ties
   proof new_tie_is_averaged(earlier, tie)
   @ties.push(tie)
-  prove every older in 0..=id { identical(@ties[..older], earlier[..older]) }
   @seen[count] = id
   :tie(id)
 }
@@ -379,7 +376,6 @@ pub proof fn no_round_separates_a_lot(
   prove is_followed(draws.ties, draws.ties[id])
 
   rules.like_moves(draws.ties[id].count.position(), position)
-  prove position.at_risk().has(one.loser) and position.at_risk().has(other.loser)
   prove every round in position.rounds { round.votes(one.loser) == round.votes(other.loser) } by {
     rules.narrowed_are_level(position.last_placed(), position.rounds, round, one.loser, other.loser)
   }

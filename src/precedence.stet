@@ -72,7 +72,6 @@ pub fn Precedence.with_round(self, hopefuls: [Candidate], held: [Nat]) -> Preced
 
   var places = List.filled(@places.size, Size(0))
   for at, one in hopefuls {
-    invariant places.size == @places.size
     invariant every done in hopefuls[..at] { places[done] == @place_among(hopefuls, held, done) }
 
     places[one] = hopefuls.count(other => @falls_behind(held, other, one))

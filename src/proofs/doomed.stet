@@ -71,8 +71,6 @@ proof fn clearing_moves_nothing(position: Position, candidate: Int) {
   standings = position.cleared().standings
   prove every paper in position.papers {
     paper.value == 0 or still_hopeful(paper.ranking, standings).first() == paper.ranking.first()
-  } by {
-    if paper.ranking.size > 0 { no_paper_exceeds_votes(position, paper.ranking[0]) }
   }
 }
 
@@ -114,9 +112,6 @@ proof fn one_fewer(position: Position, loser: Int) {
 proof fn same_papers_same_round(a: Position, b: Position) {
   require a.papers == b.papers, a.standings == b.standings
   claim a.this_round() == b.this_round()
-
-  unfold a.this_round()
-  unfold b.this_round()
 }
 
 proof fn unwanted_are_last(position: Position, loser: Int) {
@@ -161,7 +156,6 @@ proof fn clearing_keeps_chances(position: Position, loser: Int, event: Event) {
       next.cleared().chance(event),
     )
   } else {
-    prove next.cleared().standings == next.standings
     prove position.cleared() == position.eliminate(loser)
   }
 }

@@ -100,7 +100,6 @@ proof fn listed_board_has_a_chance(draws: Draws, stop: Stop, board: Board) {
 
   if stop is :tie(id) {
     tie = draws.ties[id]
-    prove is_followed(draws.ties, tie)
     tie_is_average(draws, id, :board(board))
     if tie.branches.find_where(branch => lists(draws.ties, branch.next, board)) is some(at) {
       listed_board_has_a_chance(draws, tie.branches[at].next, board)

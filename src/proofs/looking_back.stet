@@ -33,10 +33,7 @@ proof fn lots_alone_allow_the_move(position: Position) {
     plain.next_move() == position.next_move()
   }
 
-  prove plain.hopefuls() == position.hopefuls()
-  prove plain.first_with_quota() == position.first_with_quota()
   filter_same(position.hopefuls(), each => position.is_last(each), each => plain.is_last(each))
-  prove plain.at_risk() == position.last_placed()
 }
 
 pub proof fn lots_alone_could_do_it(position: Position, event: Event) {
@@ -46,7 +43,6 @@ pub proof fn lots_alone_could_do_it(position: Position, event: Event) {
 
   plain = position.by_lot_alone()
   lots_alone_allow_the_move(position)
-  unfold position.chance(event)
   match position.next_move() {
     :finish => {}
     :elect(winner) => {

@@ -148,7 +148,6 @@ pub proof fn one_is_positive(ratios: [Ratio]) {
   claim any each in ratios { each.top > 0 }
 
   if ratios.size > 0 and every each in ratios { each.top == 0 } {
-    prove every each in ratios { each == zero() } by { each.is_ratio(0, 1) }
     average_of_equals(ratios, zero())
   }
 }

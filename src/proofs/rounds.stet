@@ -11,12 +11,6 @@ proof fn narrowing_keeps_hindmost(tied: [Int], rounds: [Round]) {
     rest = rounds[1..]
     fewest = first.fewest(tied)
     narrowing_keeps_hindmost(fewest, rest)
-    prove every one in tied {
-      is_hindmost(rounds, tied, one)
-        == (first.is_fewest(tied, one) and is_hindmost(rest, fewest, one))
-    } by {
-      hindmost_by_first_round(tied, rounds, one)
-    }
 
     filter_twice(
       tied,
@@ -24,20 +18,6 @@ proof fn narrowing_keeps_hindmost(tied: [Int], rounds: [Round]) {
       one => is_hindmost(rest, fewest, one),
       one => is_hindmost(rounds, tied, one),
     )
-  } else {
-    filter_all(tied, one => is_hindmost(rounds, tied, one))
-  }
-}
-
-proof fn hindmost_by_first_round(tied: [Int], rounds: [Round], one: Int) {
-  require rounds.size > 0, tied.has(one)
-  claim is_hindmost(rounds, tied, one)
-    == (rounds[0].is_fewest(tied, one) and is_hindmost(rounds[1..], rounds[0].fewest(tied), one))
-
-  if rounds[0].is_fewest(tied, one) {
-    prove every other in tied {
-      rounds[0].fewest(tied).has(other) == (rounds[0].votes(other) == rounds[0].votes(one))
-    }
   }
 }
 
@@ -60,14 +40,7 @@ proof fn someone_has_fewest(round: Round, tied: [Int]) {
   decreases tied.size
   claim any one in tied { round.is_fewest(tied, one) }
 
-  if tied.size > 1 {
-    someone_has_fewest(round, tied[1..])
-    if tied[1..].first_where(one => round.is_fewest(tied[1..], one)) is some(least) {
-      prove round.is_fewest(tied, least) or round.is_fewest(tied, tied[0])
-    }
-  } else {
-    prove round.is_fewest(tied, tied[0])
-  }
+  if tied.size > 1 { someone_has_fewest(round, tied[1..]) }
 }
 
 pub proof fn someone_stays_in_the_tie(tied: [Int], rounds: [Round]) {
@@ -86,21 +59,7 @@ proof fn narrowed_alike(tied: [Int], a: [Round], b: [Round], standings: [Standin
   claim narrowed(tied, a) == narrowed(tied, b)
 
   narrowing_keeps_hindmost(tied, a)
-  narrowing_keeps_hindmost(tied, b)
-  unfold order_alike(a, b, standings)
   filter_same(tied, one => is_hindmost(a, tied, one), one => is_hindmost(b, tied, one))
-}
-
-proof fn behind_by_last_round(rounds: [Round], last: Round, one: Int, other: Int) {
-  decreases rounds.size
-  claim is_behind(rounds + [last], one, other)
-    == (is_behind(rounds, one, other)
-      or (not is_behind(rounds, other, one) and last.votes(one) < last.votes(other)))
-
-  if rounds.size > 0 {
-    behind_by_last_round(rounds[1..], last, one, other)
-    prove (rounds + [last])[1..] == rounds[1..] + [last]
-  }
 }
 
 proof fn behind_alike_after_round(a: Position, b: Position, one: Int, other: Int) {
@@ -120,7 +79,7 @@ proof fn behind_alike_after_round(a: Position, b: Position, one: Int, other: Int
 }
 
 // The order after a round depends only on that round and the order before it.
-pub proof fn behind_with_latest(
+proof fn behind_with_latest(
   rounds: [Round],
   latest: Round,
   tie_rule: TieRule,
@@ -134,9 +93,6 @@ pub proof fn behind_with_latest(
     :backward => has_fewer or (latest.votes(one) == latest.votes(other) and was_behind)
     :forward => was_behind or (not is_behind(rounds, other, one) and has_fewer)
   }
-
-  behind_by_last_round(rounds, latest, one, other)
-  prove ([latest] + rounds)[1..] == rounds
 }
 
 proof fn like_rounds(a: Position, b: Position) {
@@ -153,8 +109,6 @@ proof fn like_rounds(a: Position, b: Position) {
   } by {
     behind_alike_after_round(a, b, one, other)
   }
-
-  unfold order_alike(a.begin_round().rounds, b.begin_round().rounds, a.standings)
 }
 
 // A round changes no order if the hopefuls have the same votes in the next.
@@ -185,8 +139,6 @@ proof fn repeated_round(
     behind_with_latest(rounds, first, tie_rule, other, one)
     behind_with_latest(rounds, again, tie_rule, one, other)
   }
-
-  unfold order_alike(with_both, with_one, standings)
 }
 
 proof fn fewer_to_order(
@@ -198,9 +150,6 @@ proof fn fewer_to_order(
 ) {
   require order_alike(a, b, standings), standings.get(decided) == :hopeful
   claim order_alike(a, b, standings.with_item_at(decided, standing))
-
-  unfold order_alike(a, b, standings)
-  unfold order_alike(a, b, standings.with_item_at(decided, standing))
 }
 
 pub proof fn round_begins_alike(after: Position, before: Position, model: Position) {
@@ -208,22 +157,4 @@ pub proof fn round_begins_alike(after: Position, before: Position, model: Positi
   claim after.is_like(model.begin_round())
 
   like_rounds(before, model)
-  like_in_turn(after, before.begin_round(), model.begin_round())
-}
-
-pub proof fn order_is_enough(before: Position, after: Position) {
-  require after == Position { ..before, rounds: after.rounds }, before.scale > 0
-  require every one in before.hopefuls() {
-    every other in before.hopefuls() {
-      is_behind(after.rounds, one, other) == is_behind(before.begin_round().rounds, one, other)
-    }
-  }
-
-  claim after.is_like(before.begin_round())
-
-  prove every each in 0..before.standings.size {
-    before.standings[each] != :hopeful or before.hopefuls().has(each)
-  }
-
-  unfold order_alike(after.rounds, before.begin_round().rounds, after.standings)
 }

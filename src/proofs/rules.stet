@@ -118,7 +118,6 @@ proof fn like_elections(a: Position, b: Position, winner: Int) {
   claim a.elect(winner).is_like(b.elect(winner))
 
   like_votes(a, b, winner)
-  fewer_to_order(a.rounds, b.rounds, a.standings, winner, :elected)
   prove every sample: Paper {
     worth_like(a.elect(winner).papers, sample) * (b.scale * b.votes(winner))
       == worth_like(b.elect(winner).papers, sample) * (a.scale * a.votes(winner))
@@ -147,22 +146,6 @@ proof fn like_transfers(a: Position, b: Position) {
   }
 
   like_rounds(a.move_papers(), b.move_papers())
-}
-
-proof fn like_in_turn(a: Position, b: Position, c: Position) {
-  require a.is_like(b), b.is_like(c)
-  claim a.is_like(c)
-
-  prove every sample: Paper {
-    worth_like(a.papers, sample) * c.scale == worth_like(c.papers, sample) * a.scale
-  } by {
-    prove worth_like(a.papers, sample) * b.scale == worth_like(b.papers, sample) * a.scale
-    prove worth_like(b.papers, sample) * c.scale == worth_like(c.papers, sample) * b.scale
-  }
-
-  unfold order_alike(a.rounds, b.rounds, a.standings)
-  unfold order_alike(b.rounds, c.rounds, a.standings)
-  unfold order_alike(a.rounds, c.rounds, a.standings)
 }
 
 pub proof fn each_chance_if_out(position: Position, losers: [Int], event: Event) {
