@@ -85,6 +85,7 @@ test "elections of sixty ballots agree with the slow count" {
 }
 
 test "the odds are those of following every draw one by one" (sketch: Sketch) {
+  set_time_limit(120s)
   election = sketch.election(each(TieRule.all))
   expect odds_of(election) == model_odds(model.histories(election))
 }

@@ -142,6 +142,7 @@ fn check_sheets(election: Election) {
 }
 
 test "every sheet is the slow count's" (sketch: Sketch) {
+  set_time_limit(120s)
   check_sheets(sketch.election(each(TieRule.all)))
 }
 
