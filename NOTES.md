@@ -1,11 +1,11 @@
 # Notes
 
 ## Open questions about the spec
-- **Do two ties look alike if they differ only in who was spared?** We say that they do, as when they differ only in their votes, so both get "Comes straight after". It changes no figure.
+- **With `--decimals`, which figure should give way when the nearest ones don't add up?** The ticket rounds each to the nearest, which can give "8.6 held + 3.3 transferred + 0.2 exhausted = 12". That breaks rule 1, in about one round in seven of our trials with sixty ballots. We keep rule 1, and on just those lines round held the other way, or exhausted if held needs no rounding. The alternative is to show the nearest figures, and let the minutes have a sum that's wrong in its last digit.
 
 ## Rules that must always hold
 The first eight hold whichever rule `--ties` chooses.
-1. No vote is lost or invented: held, transferred and exhausted votes add up exactly to the ballots cast.
+1. No vote is lost or invented: held, transferred and exhausted votes add up exactly to the ballots cast. So do the figures that `--decimals` shows for them.
 2. A tie is called harmless only if every way of settling it leads to the same board.
 3. Reordering the ballots never changes anyone's chance.
 4. Every board fills exactly the seats on offer.
@@ -15,6 +15,8 @@ The first eight hold whichever rule `--ties` chooses.
 8. No two ties in a report are described alike, so a draw to witness can't be taken for a harmless one.
 9. With `backward` or `forward`, nobody is put in a lot with a candidate from whom an earlier round separates them.
 10. Looking back only chooses among those tied for last, so it never gives a board that lots alone couldn't.
+11. `--decimals` never changes who is elected, who goes out, which lots are needed, or the advice on witnesses.
+12. Without `--decimals`, the report and the rounds show votes as exact fractions.
 
 ## Other rules
 - The quota is Droop's: the ballots divided by one more than the seats, rounded down, plus one. It doesn't fall as ballots are exhausted. Blank or spoiled ballots can't be entered, and don't count toward it.
@@ -28,4 +30,5 @@ The first eight hold whichever rule `--ties` chooses.
 - In `--rounds`, "Tied for last" names everyone who is last. Each round that narrows the tie gets a line, in the order looked at. `--lost` takes a name only for a lot that's really drawn, and refuses someone who was spared.
 - The report lists every tie that needs a lot, however many there are, and none that the earlier rounds settle. A tie's title and table have only those in the lot. "Spared by earlier rounds" names any others who were last, in the order declared.
 - Two ways of reaching a lot are one tie when the same candidates are elected and out, and each ranking of the rest has the same votes. With `backward` or `forward`, the rounds so far, this one included and read in that direction, also have to put the remaining candidates in the same order, with the same ones level.
-- Two different ties can have the same candidates in the lot, elected and out. Each then has a line, "Comes straight after", that names the lot before it and who lost that.
+- Two different ties can have the same candidates in the lot, elected and out, whether or not the same ones were spared. Each then has a line, "Comes straight after", that names the lot before it and who lost that.
+- With `--decimals`, each candidate's figure is rounded alone, so a round's column needn't add up to its held and transferred votes.
