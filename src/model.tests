@@ -64,6 +64,26 @@ pub fn Value.percent(self) -> Text {
   if tenths == 1000 { ">99.9%" } else { "{tenths / 10}.{tenths % 10}%" }
 }
 
+// The nearest value with this many places. A half goes up.
+pub fn Value.rounded(self, places: Int) -> Value {
+  division = divide(@top.mul_int(10.pow(places)), @bottom)
+  is_half_or_more = division.remainder.mul_int(2).compare(@bottom) >= 0
+  top = division.quotient.add_int(if is_half_or_more { 1 } else { 0 })
+  Value { top, bottom: Integer.from_int(10.pow(places)) }
+}
+
+// Writes this many places by long division, and drops the rest.
+pub fn Value.decimal(self, places: Int) -> Text {
+  var division = divide(@top, @bottom)
+  var text = "{division.quotient}."
+  for _ in 0..places {
+    division = divide(division.remainder.mul_int(10), @bottom)
+    text += "{division.quotient}"
+  }
+
+  text
+}
+
 pub data Paper { ranking: Ranking, value: Value }
 
 data Room {
