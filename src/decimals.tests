@@ -1,4 +1,5 @@
 import ./model
+import ./samples { election_of }
 
 fn shown(votes: u64, scale: u64, places: Places) -> Text {
   "{nearest(Nat.from_u64(votes), Nat.from_u64(scale), places)}"
@@ -20,4 +21,28 @@ test "a figure is what long division gives" (votes: u16, parts: u8, places: Plac
   scale = Int(parts) + 1
   expect shown(votes, u64(scale), places)
     == model.ratio(votes, scale).rounded(places).decimal(places)
+}
+
+// For two seats. A is elected by these ballots, the surplus moves on, and then B goes out.
+fn second_round(ballots: Str, places: Places) -> Text {
+  var count = Count.start(election_of(2, "A, B, C, D; C; D; {ballots}"))
+  count.elect(0)
+  count.transfer()
+  count.eliminate(1)
+  figures = balance(count, places)
+  "{figures.held} + {figures.transferred} + {figures.exhausted} = {count.cast}"
+}
+
+test "a balance has the nearest figures if they add up" {
+  expect second_round("A > B; A > C; 5: A", 2) == "6.43 + 0.43 + 2.14 = 9"
+  expect second_round("A > B; 2: A", 2) == "4.00 + 0.33 + 0.67 = 5"
+}
+
+test "held is rounded the other way if the nearest figures would lose or invent a vote" {
+  expect second_round("A > B; A > C; A", 2) == "4.34 + 0.33 + 0.33 = 5"        // 4 1/3, 1/3 and 1/3
+  expect second_round("A > B; 3: A > C; 3: A", 2) == "7.28 + 0.43 + 1.29 = 9"  // 7 2/7, 3/7, 1 2/7
+}
+
+test "exhausted gives way if held needs no rounding" {
+  expect second_round("A > B; 3: A", 1) == "5.0 + 0.3 + 0.7 = 6"  // 5, 1/4 and 3/4
 }
