@@ -1,8 +1,9 @@
-// tiefall BALLOTS --seats N [--ties RULE] [--rounds [--lost NAME]...]
+// tiefall BALLOTS --seats N [--ties RULE] [--rounds [--lost NAME]... [--decimals N]]
 import cli
 import io
 import system
 import ./ballot_file
+import ./decimals { Places }
 import ./election { Positive, TieRule }
 import ./report
 import ./sheet
@@ -14,17 +15,28 @@ data Options {
   ties: TieRule = :lot,     // whether to look at the earlier rounds before drawing a lot
   rounds: Bool,             // show one count round by round, up to its next tie
   lost: List<Text>,         // with --rounds, who lost each lot so far, in order
-} where rounds or lost.is_empty(), "--lost needs --rounds"
+  decimals: Places?,        // with --rounds, show votes to N decimal places
+}
+  where rounds or lost.is_empty(), "--lost needs --rounds",
+    rounds or decimals is none, "--decimals needs --rounds"
 
 Options is cli.Cli {
-  ballots as "BALLOTS", seats as "-s --seats N", ties as "--ties RULE", lost as "--lost NAME"
+  ballots as "BALLOTS",
+  seats as "-s --seats N",
+  ties as "--ties RULE",
+  lost as "--lost NAME",
+  decimals as "--decimals N"
 }
 
 fn run(options: Options) -> Text {
   file = io.reader_or_stdin(options.ballots.path()).read_all()
   var election = ballot_file.parse(file, options.seats)
   election.tie_rule = options.ties
-  if options.rounds { sheet.write(election, options.lost) } else { report.write(election) }
+  if options.rounds {
+    sheet.write(election, options.lost, options.decimals)
+  } else {
+    report.write(election)
+  }
 }
 
 fn report_error(exit_code: u8, message: Str) -> u8 {

@@ -1,6 +1,8 @@
 // Writes out one count round by round, given who has lost the lots so far.
+import big { Nat }
 import ./ballot_file
 import ./count { Count, Tally, last_placed }
+import ./decimals { Places }
 import ./draws
 import ./election { Candidate, Election }
 import ./fraction { Fraction }
@@ -16,27 +18,43 @@ pub fn WrongLoser.message(self) -> Text {
   }
 }
 
-fn standings(election: Election, count: Count) -> Text {
+fn figure(votes: Nat, scale: Nat, places: Places?) -> Text {
+  match places {
+    none => "{Fraction(votes, scale)}"
+    some(digits) => "{decimals.nearest(votes, scale, digits)}"
+  }
+}
+
+fn standings(election: Election, count: Count, places: Places?) -> Text {
   tally = count.tally()
   var rows = List<List<Text>>()
   for candidate, standing in count.standings {
-    votes = Fraction(tally.held[candidate], tally.scale)
+    votes = figure(tally.held[candidate], tally.scale, places)
     match standing {
-      :hopeful => rows.push([election.names[candidate], "{votes}"])
-      :elected => rows.push([election.names[candidate], "{votes}", "elected"])
+      :hopeful => rows.push([election.names[candidate], votes])
+      :elected => rows.push([election.names[candidate], votes, "elected"])
       :eliminated => {}
     }
   }
 
-  report.indented_table(rows, [])
+  report.indented_table(rows, [:left, if places is none { :left } else { :right }])
 }
 
-fn balance(count: Count) -> Text {
+fn balance_line<T: Shown>(held: T, transferred: T, exhausted: T, cast: Int) -> Text {
+  "  {held} held + {transferred} transferred + {exhausted} exhausted = {cast}\n"
+}
+
+fn balance(count: Count, places: Places?) -> Text {
+  if places is some(digits) {
+    rounded = decimals.balance(count, digits)
+    return balance_line(rounded.held, rounded.transferred, rounded.exhausted, count.cast)
+  }
+
   tally = count.tally()
   held = Fraction(tally.total_held(), tally.scale)
   transferred = Fraction(tally.transferred, tally.scale)
   exhausted = Fraction(tally.exhausted, tally.scale)
-  "  {held} held + {transferred} transferred + {exhausted} exhausted = {count.cast}\n"
+  balance_line(held, transferred, exhausted, count.cast)
 }
 
 // Names all who are last, and then those who stay in the tie after each round that narrows it.
@@ -82,13 +100,14 @@ fn advice(count: Count) -> Text {
   }
 }
 
-// Stops at the board, or at the first tie that `losers` doesn't settle.
-pub fn write(election: Election, losers: [Text]) -> Text {
+// Stops at the board, or at the first tie that `losers` doesn't settle. Votes are written as exact
+// fractions unless `places` is given.
+pub fn write(election: Election, losers: [Text], places: Places? = none) -> Text {
   claim terminates
 
   var count = Count.start(election), lots_drawn = 0
   var rounds: List<Tally> = [count.tally()]
-  var text = "{report.heading(election)}\nRound 1\n{standings(election, count)}"
+  var text = "{report.heading(election)}\nRound 1\n{standings(election, count, places)}"
   loop {
     decreases count.position().moves_left()
 
@@ -113,21 +132,23 @@ pub fn write(election: Election, losers: [Text]) -> Text {
       }
       :draw(tied) => {
         text += tie_for_last(election, rounds, count.last_hopefuls())
-        name = losers.get(lots_drawn) else return "{text}{balance(count)}\n{advice(count)}\n"
+        name =
+          losers.get(lots_drawn) else return "{text}{balance(count, places)}\n{advice(count)}\n"
+
         loser = find_loser(election, tied, name)
         text += "  {election.names[loser]} loses the lot, and is out.\n"
         count.lose_lot(loser)
         lots_drawn += 1
       }
       :transfer => {
-        text += balance(count)
+        text += balance(count, places)
         count.transfer()
         rounds.push(count.tally())
-        text += "\nRound {rounds.size}\n{standings(election, count)}"
+        text += "\nRound {rounds.size}\n{standings(election, count, places)}"
       }
       :finish(board) => {
         if losers.get(lots_drawn) is some(name) { fail WrongLoser.no_lot_left(name) }
-        return "{text}{balance(count)}\nThe board: {election.names_of(board)}\n"
+        return "{text}{balance(count, places)}\nThe board: {election.names_of(board)}\n"
       }
     }
   }
