@@ -53,6 +53,10 @@ pub fn Value.is_below(self, other: Value) -> Bool {
   @top.mul(other.bottom).compare(other.top.mul(@bottom)) < 0
 }
 
+pub fn Value.equals(self, other: Value) -> Bool {
+  not @is_below(other) and not other.is_below(self)
+}
+
 pub fn Value.percent(self) -> Text {
   if @top.is_zero() { return "0%" }
   if not @is_below(whole(1)) { return "100%" }

@@ -76,6 +76,18 @@ pub fn close_election(seed: u64, tie_rule: TieRule) -> Election {
   Election { names: List.filled_by(7, at => "C{at}"), ballots, seats: 1 + rng.below(4), tie_rule }
 }
 
+// Returns an election of sixty ballots for five seats, where one surplus follows another.
+pub fn surplus_election(seed: u64, tie_rule: TieRule) -> Election {
+  var rng = random.new(seed), ballots = List<Ballot>()
+  for _ in 0..60 {
+    var ranking: Ranking = []
+    for _ in 0..=rng.below(5) { ranking.push_unique(min(rng.below(8), rng.below(8))) }
+    ballots.push(Ballot { ranking, copies: 1 })
+  }
+
+  Election { names: List.filled_by(8, at => "C{at}"), ballots, seats: 5, tie_rule }
+}
+
 // Elections that a generated one seldom resembles.
 pub fn hard_cases(tie_rule: TieRule) -> List<Election> {
   elections = [

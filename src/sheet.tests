@@ -1,6 +1,6 @@
 import ./election { TieRule }
-import ./model { History, Round, whole }
-import ./samples { Sketch, close_election, election_of, hard_cases }
+import ./model { History, Round, Value, whole }
+import ./samples { Sketch, close_election, election_of, hard_cases, surplus_election }
 
 const fractional = "A, B, C; 4: A > B; 2: A > C; A; 2: B; 3: C"
 const tied = "A, B, C, D, E; A > C; B > C; 2: C"
@@ -49,18 +49,44 @@ test "a loser has to be in the tie" {
   expect write(election_of(1, tied), ["B", "A"]) fails :no_lot_left("A")
 }
 
-fn model_table(election: Election, round: Round) -> Text {
-  var rows = List<List<Text>>()
-  for candidate, name in election.names {
-    if round.winners.has(candidate) { rows.push([name, "{round.quota}", "elected"]) }
-    if round.votes.get(candidate) is some(votes) { rows.push([name, "{votes}"]) }
+fn model_figure(votes: Value, places: Places?) -> Text {
+  if places is some(digits) { votes.rounded(digits).decimal(digits) } else { "{votes}" }
+}
+
+// Rounds held, transferred and exhausted votes to the nearest, and then mends a sum that's wrong.
+fn model_rounding(exact: [Value], cast: Int, places: Places) -> List<Value> {
+  var parts = exact.map(part => part.rounded(places))
+  total = parts[0].plus(parts[1]).plus(parts[2])
+  giving_way = if parts[0].equals(exact[0]) { 2 } else { 0 }
+  if not total.equals(whole(cast)) {
+    step = model.ratio(if total.is_below(whole(cast)) { 1 } else { -1 }, 10.pow(places))
+    parts[giving_way] = parts[giving_way].plus(step)
   }
 
-  report.indented_table(rows, [])
+  parts
+}
+
+fn model_table(election: Election, round: Round, places: Places?) -> Text {
+  var rows = List<List<Text>>()
+  for candidate, name in election.names {
+    if round.winners.has(candidate) {
+      rows.push([name, model_figure(whole(round.quota), places), "elected"])
+    }
+
+    if round.votes.get(candidate) is some(votes) { rows.push([name, model_figure(votes, places)]) }
+  }
+
+  report.indented_table(rows, if places is none { [] } else { [:left, :right] })
 }
 
 // Where the votes are once the round has elected or eliminated these candidates.
-fn model_balance(election: Election, round: Round, won: [Candidate], lost: [Candidate]) -> Text {
+fn model_balance(
+  election: Election,
+  round: Round,
+  won: [Candidate],
+  lost: [Candidate],
+  places: Places?,
+) -> Text {
   var held = whole((round.winners.size + won.size) * round.quota)
   var moving = whole(-won.size * round.quota)
   for candidate, votes in round.votes {
@@ -69,7 +95,10 @@ fn model_balance(election: Election, round: Round, won: [Candidate], lost: [Cand
   }
 
   cast = election.ballots_cast()
-  "  {held} held + {moving} transferred + {round.exhausted} exhausted = {cast}\n"
+  var parts: List<Value> = [held, moving, round.exhausted]
+  if places is some(digits) { parts = model_rounding(parts, cast, digits) }
+  shown = parts.map(part => model_figure(part, places))
+  "  {shown[0]} held + {shown[1]} transferred + {shown[2]} exhausted = {cast}\n"
 }
 
 fn model_tie(election: Election, round: Round) -> Text {
@@ -81,21 +110,21 @@ fn model_tie(election: Election, round: Round) -> Text {
   text
 }
 
-fn model_decision(election: Election, round: Round) -> Text {
+fn model_decision(election: Election, round: Round, places: Places?) -> Text {
   names = election.names
   match round.event {
     :elect(won) => won.map(winner => "  {names[winner]} has a quota, and is elected.\n").join("")
-      + model_balance(election, round, won, [])
+      + model_balance(election, round, won, [], places)
     :eliminate(loser) if round.last.size > 1 =>
       "{model_tie(election, round)}  {names[loser]} is out.\n"
-        + model_balance(election, round, [], [loser])
-    :eliminate(loser) =>
-      "  {names[loser]} is last, and is out.\n" + model_balance(election, round, [], [loser])
-    :draw(_, loser) =>
-      "  {names[loser]} loses the lot, and is out.\n" + model_balance(election, round, [], [loser])
+        + model_balance(election, round, [], [loser], places)
+    :eliminate(loser) => "  {names[loser]} is last, and is out.\n"
+      + model_balance(election, round, [], [loser], places)
+    :draw(_, loser) => "  {names[loser]} loses the lot, and is out.\n"
+      + model_balance(election, round, [], [loser], places)
     :clear(last) => "  {election.names_of(last)} have no votes, and all go out in any order.\n"
-      + model_balance(election, round, [], last)
-    :finish => model_balance(election, round, [], [])
+      + model_balance(election, round, [], last, places)
+    :finish => model_balance(election, round, [], [], places)
   }
 }
 
@@ -106,7 +135,7 @@ table model_advice(verdict: draws.Verdict) -> Str {
 }
 
 // Returns what the slow count would print, for each list of names that `--lost` can be given.
-fn model_sheets(election: Election) -> Map<List<Text>, Text> {
+fn model_sheets(election: Election, places: Places?) -> Map<List<Text>, Text> {
   histories = model.histories(election)
   var sheets = Map<List<Text>, Text>()
   for history in histories {
@@ -114,19 +143,19 @@ fn model_sheets(election: Election) -> Map<List<Text>, Text> {
     for at, round in history.shown_rounds() {
       if at > 0 and round.event == :finish { break }
 
-      text += "\nRound {at + 1}\n{model_table(election, round)}"
+      text += "\nRound {at + 1}\n{model_table(election, round, places)}"
       if round.event is :draw(_, loser) {
         text += model_tie(election, round)
         if not sheets.has(lost) {
           advice = model_advice(model.verdict(histories, round.losers))
           sheets[lost] =
-            "{text}{model_balance(election, round, [], [])}\nA lot is needed. {advice}\n"
+            "{text}{model_balance(election, round, [], [], places)}\nA lot is needed. {advice}\n"
         }
 
         lost.push(election.names[loser])
       }
 
-      text += model_decision(election, round)
+      text += model_decision(election, round, places)
     }
 
     // Whatever order those with no votes went out in, it has to be the same sheet.
@@ -137,8 +166,10 @@ fn model_sheets(election: Election) -> Map<List<Text>, Text> {
   sheets
 }
 
-fn check_sheets(election: Election) {
-  for lost, sheet in model_sheets(election) { expect write(election, lost) == sheet }
+fn check_sheets(election: Election, places: Places? = none) {
+  for lost, sheet in model_sheets(election, places) {
+    expect write(election, lost, places) == sheet
+  }
 }
 
 test "every sheet is the slow count's" (sketch: Sketch) {
@@ -153,6 +184,55 @@ test "every sheet is the slow count's in the hard cases" {
 test "every sheet is the slow count's where earlier rounds narrow the ties" {
   tie_rule = each(TieRule.backward, TieRule.forward)
   for seed in 0..400 { check_sheets(close_election(u64(seed), tie_rule)) }
+}
+
+test "every sheet in decimals is the slow count's" (
+  sketch: Sketch,
+  tie_rule: TieRule,
+  places: Places,
+) {
+  set_time_limit(120s)
+  check_sheets(sketch.election(tie_rule), places)
+}
+
+// Elections whose votes need rounding, or whose lots need advice.
+fn awkward_elections(tie_rule: TieRule) -> List<Election> {
+  hard_cases(tie_rule) + List.filled_by(12, seed => surplus_election(u64(seed), tie_rule))
+}
+
+test "every sheet in decimals is the slow count's in awkward elections" {
+  set_time_limit(120s)
+  places = each(1, 2, 6)
+  for election in awkward_elections(each(TieRule.all)) { check_sheets(election, places) }
+}
+
+test "the decimals that are read out add up to the ballots cast" {
+  places = each(1..=6)
+  for seed in 0..200 {
+    sheet = write(surplus_election(u64(seed), :lot), [], places)
+    for line in sheet.lines().filter(line => line.contains(" held + ")) {
+      figures = line.words().filter(word => word.has('.'))
+      expect figures.filter_map(figure => figure.replace(".", "").to_int()).sum()
+        == 60 * 10.pow(places)
+    }
+  }
+}
+
+// Leaves out the candidates' votes and the balances.
+fn decisions(sheet: Str) -> List<Text> {
+  sheet.lines()
+    .filter(line => line.ends_with(".") or not line.starts_with("  "))
+    .map(line => "{line}")
+}
+
+test "decimals change no decision, lot or advice" {
+  set_time_limit(120s)
+  for election in awkward_elections(each(TieRule.all)) {
+    for lost, _ in model_sheets(election, none) {
+      exact = decisions(write(election, lost))
+      for places in 1..=6 { expect decisions(write(election, lost, places)) == exact }
+    }
+  }
 }
 
 test "candidates with no votes take up one of the rounds that are looked at" {
