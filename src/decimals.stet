@@ -2,6 +2,8 @@
 import big { Nat }
 import ./count { Count }
 
+part proofs/decimals
+
 // How many digits come after the point.
 pub type Places = Int where 1 <= it <= 6, "has to be from 1 to 6"
 
@@ -16,39 +18,95 @@ pub Figure is Shown {
   }
 }
 
+// How far this is above `votes / scale`. An excess of `scale` is one step.
+spec fn Figure.excess(self, votes: Nat, scale: Nat) -> Int {
+  @steps.value() * scale.value() - votes.value() * 10.pow(@places)
+}
+
+// A half goes up.
+spec fn Figure.is_nearest(self, votes: Nat, scale: Nat) -> Bool {
+  -scale.value() < 2 * @excess(votes, scale) <= scale.value()
+}
+
+spec fn Figure.is_within_a_step(self, votes: Nat, scale: Nat) -> Bool {
+  -scale.value() < @excess(votes, scale) < scale.value()
+}
+
 fn in_steps(votes: Nat, places: Places) -> Nat { votes.mul(Nat.from_u64(u64(10.pow(places)))) }
 
 // Rounds `votes / scale` to the nearest figure, with a half going up.
 pub fn nearest(votes: Nat, scale: Nat, places: Places) -> Figure {
+  claim result.places == places and result.is_nearest(votes, scale)
+
   exact = in_steps(votes, places)
   division = exact.add(exact).add(scale).div_rem(scale.add(scale)) else panic("a scale isn't zero")
   Figure { steps: division.quotient, places }
 }
 
 fn needs_rounding(votes: Nat, scale: Nat, places: Places) -> Bool {
-  nearest(votes, scale, places).steps.mul(scale) != in_steps(votes, places)
+  nearest(votes, scale, places).steps.mul(scale).compare(in_steps(votes, places)) != 0
 }
 
 // What's left of the ballots cast after these two figures.
 fn rest_of(cast: Nat, one: Figure, other: Figure) -> Figure {
+  proved require one.steps.value() + other.steps.value() <= cast.value() * 10.pow(one.places)
+
   steps = in_steps(cast, one.places).checked_sub(one.steps.add(other.steps))
   Figure { steps: steps else panic("two figures are within the total"), places: one.places }
 }
 
 pub data Balance { held: Figure, transferred: Figure, exhausted: Figure }
 
+spec fn Balance.adds_up_to(self, cast: Int, places: Places) -> Bool {
+  @held.places == places
+    and @transferred.places == places
+    and @exhausted.places == places
+    and @held.steps.value() + @transferred.steps.value() + @exhausted.steps.value()
+      == cast * 10.pow(places)
+}
+
 // The three nearest figures can miss the ballots cast by a step, which would show a vote being lost
 // or invented. So one is what the other two leave, which is the nearest whenever that adds up. It's
 // never the transferred votes, since they're read out beside those of the candidate who went out.
 pub fn balance(count: Count, places: Places) -> Balance {
+  spec exact = count.tally()
+  spec all_nearest = Balance {
+    held: nearest(exact.total_held(), exact.scale, places),
+    transferred: nearest(exact.transferred, exact.scale, places),
+    exhausted: nearest(exact.exhausted, exact.scale, places),
+  }
+
+  // No vote is shown as lost or invented.
+  claim result.adds_up_to(count.cast, places)
+
+  // Every figure is the nearest, unless those don't add up. Then held or exhausted isn't.
+  spec is_held_nearest = result.held.is_nearest(exact.total_held(), exact.scale)
+  spec is_exhausted_nearest = result.exhausted.is_nearest(exact.exhausted, exact.scale)
+  claim result.transferred.is_nearest(exact.transferred, exact.scale)
+  claim is_held_nearest or is_exhausted_nearest
+  claim if all_nearest.adds_up_to(count.cast, places) { is_held_nearest and is_exhausted_nearest }
+
+  // Even that one is out by less than a step, so a figure that needs no rounding is shown as it is.
+  claim result.held.is_within_a_step(exact.total_held(), exact.scale)
+  claim result.exhausted.is_within_a_step(exact.exhausted, exact.scale)
+
   tally = count.tally()
   cast = Nat.from_u64(u64(count.cast))
   held = nearest(tally.total_held(), tally.scale, places)
   transferred = nearest(tally.transferred, tally.scale, places)
   exhausted = nearest(tally.exhausted, tally.scale, places)
-  if needs_rounding(tally.total_held(), tally.scale, places) {
-    Balance { held: rest_of(cast, transferred, exhausted), transferred, exhausted }
+  figures = if needs_rounding(tally.total_held(), tally.scale, places) {
+    proof two_fit(
+      transferred, tally.transferred, exhausted, tally.exhausted, tally.scale, count.cast,
+    )
+    rest = rest_of(cast, transferred, exhausted)
+    proof never_a_step_short(rest, tally.total_held(), tally.scale)
+    Balance { held: rest, transferred, exhausted }
   } else {
+    proof two_fit(held, tally.total_held(), transferred, tally.transferred, tally.scale, count.cast)
     Balance { held, transferred, exhausted: rest_of(cast, held, transferred) }
   }
+
+  proof excesses_cancel(figures, count, places)
+  figures
 }
