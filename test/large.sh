@@ -30,3 +30,10 @@ grep -q 'members should witness it' out
 "$PROGRAM" long --seats 2 > out
 grep -q '^90,000 ballots' out
 grep -qx '  Board 1  1  100%  C1, C3' out
+
+# Nearly as many ballots as a file can have, to six places.
+many=3000000000000000000
+{ candidates 4; printf '%s\n' "$many: C1 > C2" "$many: C1 > C3" "$many: C1" 'C1 > C3' C3 '5: C4'; } > most
+"$PROGRAM" most --seats 3 --rounds --decimals 6 > out
+grep -qx '  C2  2249999999999999999.416667' out
+grep -q '^  6750000000000000002.583333 held + 5.000000 transferred + 2249999999999999999.416667 ' out
