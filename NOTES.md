@@ -1,7 +1,7 @@
 # Notes
 
 ## Open questions about the spec
-- **With `--decimals`, which figure should give way when the nearest ones don't add up?** The ticket rounds each to the nearest, which can give "8.6 held + 3.3 transferred + 0.2 exhausted = 12". That breaks rule 1, in about one round in seven of our trials with sixty ballots. We keep rule 1, and on just those lines round held the other way, or exhausted if held needs no rounding. The alternative is to show the nearest figures, and let the minutes have a sum that's wrong in its last digit.
+- **With `--decimals`, which figure should give way when the nearest ones don't add up?** The ticket rounds each to the nearest, which can give "4.33 held + 0.33 transferred + 0.33 exhausted = 5". That breaks rule 1, in about one round in six of our trials with sixty ballots. We keep rule 1, and on just those lines round held the other way, or exhausted if held needs no rounding. The alternative is to show the nearest figures, and let the minutes have a sum that's wrong in its last digit.
 
 ## Rules that must always hold
 The first eight hold whichever rule `--ties` chooses.
