@@ -111,6 +111,99 @@ test "the candidates come first, with names that a ballot can use" {
   expect refusal("candidates: Ada, {name}").starts_with("line 1: the name \"{name}\" can't")
 }
 
+// Takes the characters from Unicode's lists of properties, which the code doesn't use.
+fn has_property(ranges: [Int], code: Int) -> Bool {
+  ranges.chunks(2).any(range => range[0] <= code <= range[1])
+}
+
+test "a character tells two names apart, or is a name, only if it can be seen" {
+  ignorable = unicode.property_ranges("Default_Ignorable_Code_Point") else panic("it's a property")
+  spaces = unicode.property_ranges("White_Space") else panic("it's a property")
+  plane = each(0, 1, 14)  // No other has an invisible character or a space.
+  for code in plane * 0x10000..(plane + 1) * 0x10000 {
+    c = Char.of(u32(code)) else continue
+    if unicode.category(c) is :control | :line_separator | :paragraph_separator { continue }
+
+    (is_invisible, is_space) = (has_property(ignorable, code), has_property(spaces, code))
+    expect (refusal("candidates: 12, 1{c}2") == "line 1: \"1{c}2\" is named twice") == is_invisible
+    expect (refusal("candidates: 1 2, 1{c} 2") == "line 1: \"1{c} 2\" is named twice")
+      == (is_invisible or is_space)
+    if c != ',' {
+      expect (refusal("candidates: {c}") == "line 1: a name is missing")
+        == (is_invisible or is_space)
+    }
+  }
+}
+
+// No two of these look the same. The last has a Cyrillic A.
+const looks: List<Text> = [
+  "",
+  "Ann",
+  "Ann Lee",
+  "AnnLee",
+  "An n Lee",
+  "Zoe",
+  "Zo\u{eb}",
+  "C#",
+  "\u{410}nn",
+]
+
+const gaps: List<Text> = [" ", "  ", "\u{a0}", "\u{3000}\u{2009}", " \u{200b} "]
+const unseen: List<Text> = ["\u{200b}", "\u{ad}", "\u{34f}", "\u{3164}", "\u{feff}", "\u{e0041}"]
+
+// One way to type one of `looks`.
+data Typing { look: u8, gap: u8, is_upper: Bool, is_padded: Bool, insertions: List<(u8, u8)> }
+
+fn Typing.seen(self) -> Text { looks[@look % looks.size] }
+
+fn Typing.typed(self) -> Text {
+  name = if @is_upper { unicode.nfd(unicode.upper(@seen())) } else { @seen() }
+  spaced = (if @is_padded { " {name} " } else { name }).replace(" ", gaps[@gap % gaps.size])
+  var pieces = spaced.chars.map(c => "{c}")
+  for (at, pick) in @insertions {
+    pieces.insert(at % (pieces.size + 1), unseen[pick % unseen.size])
+  }
+
+  unicode.trim(pieces.join(""))
+}
+
+test "names are accepted exactly when each can be seen, and no two look the same" (
+  first: Typing,
+  others: List<Typing>,
+) {
+  typings = [first] + others
+  names = typings.map(typing => typing.typed())
+  file = "candidates: {names.join(",")}\n{names.reversed().join(">")}"
+  for at, typing in typings {
+    if typing.seen().is_empty() {
+      expect refusal(file) == "line 1: a name is missing"
+      return
+    }
+
+    if typings[..at].any(earlier => earlier.seen() == typing.seen()) {
+      expect refusal(file) == "line 1: \"{names[at]}\" is named twice"
+      return
+    }
+  }
+
+  election = parse(file, 1)
+  expect election.names == names
+  expect election.ballots[0].ranking.map(candidate => names[candidate]) == names.reversed()
+}
+
+test "a ballot has to have the spaces and invisible characters of the declared name" {
+  name = each("Ann  Lee", "Ann\u{a0}Lee", "An\u{200b}n Lee")
+  expect refusal("candidates: Ann Lee\n{name}") == "line 2: \"{name}\" isn't a candidate"
+  expect refusal("candidates: {name}\nAnn Lee") == "line 2: \"Ann Lee\" isn't a candidate"
+}
+
+// These differ only in case. Without the zero-width space, the accent would be on different
+// letters.
+test "two names are refused if a ballot couldn't tell them apart" {
+  (one, other) = ("\u{3b1}\u{345}\u{200b}\u{301}", "\u{3b1}\u{3b9}\u{200b}\u{301}")
+  expect refusal("candidates: {one}, {other}") == "line 1: \"{other}\" is named twice"
+}
+
 test "an election needs ballots, and a candidate for each seat" {
   expect refusal(each("", "candidates: Ada\n")) == "there are no ballots"
   expect refusal("candidates: Ada, Bo\nAda", 3) == "2 candidates can't fill 3 seats"
