@@ -1,6 +1,7 @@
 # Notes
 
 ## Open questions about the spec
+- **Should Turkish capitals count as a difference only in case?** Rule 13 goes by Unicode's default pairs, as the ticket keeps today's comparison. Those pair I with i, so "IŞIK" and "Işık" are accepted as two candidates.
 - **With `--decimals`, which figure should give way when the nearest ones don't add up?** The ticket rounds each to the nearest, which can give "4.33 held + 0.33 transferred + 0.33 exhausted = 5". That breaks rule 1, in about one round in six of our trials with sixty ballots. We keep rule 1, and on just those lines round held the other way, or exhausted if held needs no rounding. The alternative is to show the nearest figures, and let the minutes have a sum that's wrong in its last digit.
 
 ## Rules that must always hold
@@ -17,6 +18,7 @@ The first eight hold whichever rule `--ties` chooses.
 10. Looking back only chooses among those tied for last, so it never gives a board that lots alone couldn't.
 11. `--decimals` never changes who is elected, who goes out, which lots are needed, or the advice on witnesses.
 12. Without `--decimals`, the report and the rounds show votes as exact fractions.
+13. No two accepted names differ only in case, invisible characters, or the kind or number of spaces in a gap.
 
 ## Other rules
 - The quota is Droop's: the ballots divided by one more than the seats, rounded down, plus one. It doesn't fall as ballots are exhausted. Blank or spoiled ballots can't be entered, and don't count toward it.
@@ -24,6 +26,7 @@ The first eight hold whichever rule `--ties` chooses.
 - Everyone who has a quota is elected before any votes move, and receives no more. So their order can't matter, and lots are drawn only for last place.
 - The number of ballots handed in isn't checked. The tellers compare it with the first line of the output.
 - The count ends as soon as the seats are full, or the candidates who remain are just enough to fill them.
+- Invisible characters are Unicode's default ignorable ones, and spaces are its white space. Only the first fault in the list of candidates is reported. A tab or a direction mark inside a name is refused even if no other name is like it.
 - Lines end in LF or CR LF. Any other line break inside a line, or any control character but a tab, is refused, even in a comment, where it could hide ballots.
 - Candidates with no votes who must all go out do so in one round, under every rule. They're reported as one tie, and not as one for each lot among them. `--lost` takes no name for it.
 - With `backward` or `forward`, the second line of both outputs is "Ties are broken backward, then by lot.", or the same with "forward".

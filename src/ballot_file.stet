@@ -53,6 +53,25 @@ pub fn find_candidate(names: [Text], name: Str) -> Candidate? {
   names.find_where(known => unicode.name_key(known) == key)
 }
 
+// Drops a name's invisible characters, and leaves one space in each gap and none at the ends.
+fn appearance(name: Str) -> Text {
+  var visible = ""
+  for c in name.chars {
+    if not unicode.is_default_ignorable(c) { visible.push_char(c) }
+  }
+
+  unicode.words(visible).join(" ")
+}
+
+// Every name can be seen, and no two look the same but for their case.
+spec fn can_be_told_apart(names: [Text]) -> Bool {
+  every at, name in names {
+    not appearance(name).is_empty() and every earlier in names[..at] {
+      unicode.name_key(appearance(earlier)) != unicode.name_key(appearance(name))
+    }
+  }
+}
+
 // A name that began with # would turn its supporters' ballots into comments.
 fn is_usable(name: Str) -> Bool {
   not name.starts_with("#")
@@ -60,14 +79,23 @@ fn is_usable(name: Str) -> Bool {
 }
 
 fn parse_candidates(line: Str) -> List<Text> {
+  claim if succeeds { can_be_told_apart(result) }
+
   (label, some(list)) = line.cut(':') else fail Mistake.no_candidates
   if unicode.name_key(label) != "candidates" { fail Mistake.no_candidates }
 
-  var names = List<Text>()
+  var names = List<Text>(), keys = Set<Text>()
   for part in list.split(',') {
+    invariant can_be_told_apart(names)
+    invariant every known in names { keys.has(unicode.name_key(appearance(known))) }
+
     name = unicode.trim(part)
-    if name.is_empty() { fail Mistake.blank_name }
+    seen = appearance(name)
+    if seen.is_empty() { fail Mistake.blank_name }
+    if not keys.add(unicode.name_key(seen)) { fail Mistake.repeated_name(name) }
     if not is_usable(name) { fail Mistake.bad_name(name) }
+
+    // Dropping a character can reorder accents, so even these names may be the same on a ballot.
     if find_candidate(names, name) is not none { fail Mistake.repeated_name(name) }
     names.push(name)
   }
