@@ -597,3 +597,11 @@ test "names that look different are accepted, and printed as they were declared"
 
     """)
 }
+
+test "a remark after the candidates isn't read as names" with scenarios {
+  check_refusal(
+    "--seats 3",
+    "Ada, Bo, Cy # Di withdrew, 3 Jan; 35: Ada; 25: Bo",
+    "line 1: the name \"Cy # Di withdrew\" can't have a word that begins with #: a comment needs its own line",
+  )
+}
