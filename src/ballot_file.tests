@@ -204,6 +204,24 @@ test "two names are refused if a ballot couldn't tell them apart" {
   expect refusal("candidates: {one}, {other}") == "line 1: \"{other}\" is named twice"
 }
 
+const remarks: List<Text> = ["", " ", "1", "Di", ",", ":", ">", "#", "\t", "\u{200b}", "\u{200e}"]
+
+test "no comment is read as names, however it's set off from them" (remark: List<u8>, after: u8) {
+  comment = "#" + remark.map(pick => remarks[pick % remarks.size]).join("")
+  names: List<Text> = ["", "Ada", "Ada, C#", "Ada, Bo Li", "Ada,"]
+  before = names[after % names.size] + each(gaps + ["\t"]) + each(unseen + ["", "\u{200e}"])
+  expect refusal("{comment}\ncandidates: Ada\nAda") == "accepted"
+
+  name = unicode.trim((before.cut_last(',').1 else before) + comment.cut(',').0)
+  expect refusal("candidates: {before}{comment}\nAda")
+    == "line 1: the name \"{name}\" can't have a word that begins with #: a comment needs its own line"
+}
+
+test "a # inside a word, or at its end, is part of the name" {
+  name = each("C#", "C#9", "F# major", "Bo C##", "C{each(unseen)}#")
+  expect parse("candidates: Ada, {name}\n{name}", 1).names == ["Ada", name]
+}
+
 test "an election needs ballots, and a candidate for each seat" {
   expect refusal(each("", "candidates: Ada\n")) == "there are no ballots"
   expect refusal("candidates: Ada, Bo\nAda", 3) == "2 candidates can't fill 3 seats"
