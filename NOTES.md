@@ -27,6 +27,7 @@ The first eight hold whichever rule `--ties` chooses.
 - The number of ballots handed in isn't checked. The tellers compare it with the first line of the output.
 - The count ends as soon as the seats are full, or the candidates who remain are just enough to fill them.
 - Invisible characters are Unicode's default ignorable ones, and spaces are its white space. Only the first fault in the list of candidates is reported. A tab or a direction mark inside a name is refused even if no other name is like it.
+- A word of a declared name begins with # if it does once the invisible characters are dropped, after a space of any kind. A remark with no space before it, as in "Cy# withdrew", is read as part of the name.
 - Lines end in LF or CR LF. Any other line break inside a line, or any control character but a tab, is refused, even in a comment, where it could hide ballots.
 - Candidates with no votes who must all go out do so in one round, under every rule. They're reported as one tie, and not as one for each lot among them. `--lost` takes no name for it.
 - With `backward` or `forward`, the second line of both outputs is "Ties are broken backward, then by lot.", or the same with "forward".

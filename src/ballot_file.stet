@@ -13,6 +13,7 @@ pub type Mistake =
   | no_candidates
   | blank_name
   | bad_name(Text)
+  | comment_in_name(Text)
   | repeated_name(Text)
   | unknown_name(Text)
   | bad_copies(Text)
@@ -31,6 +32,8 @@ fn Mistake.message(self) -> Text {
     :no_candidates => "expected the candidates first, as in \"candidates: Ada, Bo, Cy\""
     :blank_name => "a name is missing"
     :bad_name(name) => "the name \"{name}\" can't begin with #, or have >, : or a control character"
+    :comment_in_name(name) =>
+      "the name \"{name}\" can't have a word that begins with #: a comment needs its own line"
     :repeated_name(name) => "\"{name}\" is named twice"
     :unknown_name(name) => "\"{name}\" isn't a candidate"
     :bad_copies(copies) => "expected a number of ballots before the colon, not \"{copies}\""
@@ -72,10 +75,11 @@ spec fn can_be_told_apart(names: [Text]) -> Bool {
   }
 }
 
-// A name that began with # would turn its supporters' ballots into comments.
+// Such a name is probably a remark. One that began with # would also turn ballots into comments.
+fn has_comment(name: Str) -> Bool { appearance(name).words().any(word => word.starts_with("#")) }
+
 fn is_usable(name: Str) -> Bool {
-  not name.starts_with("#")
-    and name.chars.all(c => c is not '>' | ':' and not c.is_unsafe_to_print())
+  name.chars.all(c => c is not '>' | ':' and not c.is_unsafe_to_print())
 }
 
 fn parse_candidates(line: Str) -> List<Text> {
@@ -93,6 +97,7 @@ fn parse_candidates(line: Str) -> List<Text> {
     seen = appearance(name)
     if seen.is_empty() { fail Mistake.blank_name }
     if not keys.add(unicode.name_key(seen)) { fail Mistake.repeated_name(name) }
+    if has_comment(name) { fail Mistake.comment_in_name(name) }
     if not is_usable(name) { fail Mistake.bad_name(name) }
 
     // Dropping a character can reorder accents, so even these names may be the same on a ballot.
