@@ -4,6 +4,7 @@ import io
 import system
 import ./ballot_file
 import ./decimals { Places }
+import ./draws
 import ./election { Positive, TieRule }
 import ./report
 import ./sheet
@@ -29,6 +30,9 @@ Options is cli.Cli {
 }
 
 fn run(options: Options) -> Text {
+  // Following the draws can take very long, so the rounds never wait for it.
+  claim before draws.follow_from(_) { not options.rounds or io.with_stdout returned _ }
+
   file = io.reader_or_stdin(options.ballots.path()).read_all()
   var election = ballot_file.parse(file, options.seats)
   election.tie_rule = options.ties
