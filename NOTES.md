@@ -33,6 +33,7 @@ The first eight hold whichever rule `--ties` chooses.
 - With `backward` or `forward`, the second line of both outputs is "Ties are broken backward, then by lot.", or the same with "forward".
 - In `--rounds`, "Tied for last" names everyone who is last. Each round that narrows the tie gets a line, in the order looked at. `--lost` takes a name only for a lot that's really drawn, and refuses someone who was spared.
 - The report lists every tie that needs a lot, however many there are, and none that the earlier rounds settle. A tie's title and table have only those in the lot. "Spared by earlier rounds" names any others who were last, in the order declared.
+- `--rounds` checks every name after `--lost` before it prints, so a wrong one prints no rounds. The advice is written separately, so a reader that has gone by then, as `| head` may have, ends the command with 141.
 - Two ways of reaching a lot are one tie when the same candidates are elected and out, and each ranking of the rest has the same votes. With `backward` or `forward`, the rounds so far, this one included and read in that direction, also have to put the remaining candidates in the same order, with the same ones level.
 - Two different ties can have the same candidates in the lot, elected and out, whether or not the same ones were spared. Each then has a line, "Comes straight after", that names the lot before it and who lost that.
 - With `--decimals`, each candidate's figure is rounded alone, so a round's column needn't add up to its held and transferred votes.

@@ -29,7 +29,14 @@ Options is cli.Cli {
   decimals as "--decimals N"
 }
 
-fn run(options: Options) -> Text {
+type LostOutput { reason: io.Error }
+
+// The text is written out by the time this returns, even to a pipe or a file.
+fn print(text: Str) {
+  io.with_stdout(add => add(text)) catch reason { fail LostOutput { reason } }
+}
+
+fn run(options: Options) {
   // Following the draws can take very long, so the rounds never wait for it.
   claim before draws.follow_from(_) { not options.rounds or io.with_stdout returned _ }
 
@@ -37,9 +44,11 @@ fn run(options: Options) -> Text {
   var election = ballot_file.parse(file, options.seats)
   election.tie_rule = options.ties
   if options.rounds {
-    sheet.write(election, options.lost, options.decimals)
+    rounds = sheet.write(election, options.lost, options.decimals)
+    print(rounds.text)
+    if rounds.advice() is some(advice) { print("\n{advice}\n") }
   } else {
-    report.write(election)
+    print(report.write(election))
   }
 }
 
@@ -49,16 +58,13 @@ fn report_error(exit_code: u8, message: Str) -> u8 {
 
 fn main() -> u8 {
   options = cli.read<Options>("tiefall") catch e { return cli.report(e) }
-  output = run(options) catch e {
+  run(options) catch e {
     return match e {
       ballot_file.Problem(problem) => report_error(1, problem.message())
       sheet.WrongLoser(wrong) => report_error(2, wrong.message())
       io.Error(reason) => report_error(2, "{reason}")
+      LostOutput(lost) => report_error(3, "the output is incomplete: {lost.reason}")
     }
-  }
-
-  io.with_stdout(add => add(output)) catch e {
-    return report_error(3, "the output is incomplete: {e}")
   }
 
   0

@@ -34,6 +34,11 @@ test "--rounds follows the lots that --lost names" with scenarios {
       exit_code: 2,
       stderr: "tiefall: \"Dee\" isn't in the tie between Ada, Bo, Cy\n",
     }
+
+    expect run_command("three -s 1 --rounds --lost Ada --lost Bo") == CommandResult {
+      exit_code: 2,
+      stderr: "tiefall: the count ends with no lot for \"Bo\" to lose\n",
+    }
   })
 }
 
@@ -56,7 +61,7 @@ test "a wrong command line or a missing file exits with 2" with scenarios {
 
 test "a reader that goes away ends the tool with 141" with scenarios {
   with_tool(() => {
-    process = start_command("three -s 1")
+    process = start_command(each("three -s 1", "three -s 1 --rounds"))
     process.close_output()
     expect process.wait_for_exit(1m) == 141
   })

@@ -88,9 +88,16 @@ fn find_loser(election: Election, tied: [Candidate], name: Str) -> Candidate {
   fail WrongLoser.not_tied(name, election.names_of(tied))
 }
 
-fn advice(count: Count) -> Text {
-  proved require count.position().is_at_stop()
+// `text` has the heading and the rounds, and then the board unless they stop at a lot.
+pub type Sheet { pub readonly text: Text, at_lot: Count? }
+  claim if @at_lot is some(count) { count.position().is_at_stop() }
 
+// Says whether the lot needs witnesses, if the rounds stop at one. This follows every later draw,
+// so it can take very long.
+pub fn Sheet.advice(self) -> Text? {
+  claim terminates
+
+  count = try @at_lot
   followed = draws.follow_from(count)
   :tie(id) = followed.first else panic("the count is at a tie")
   match followed.verdict(id) {
@@ -102,7 +109,7 @@ fn advice(count: Count) -> Text {
 
 // Stops at the board, or at the first tie that `losers` doesn't settle. Votes are written as exact
 // fractions unless `places` is given.
-pub fn write(election: Election, losers: [Text], places: Places? = none) -> Text {
+pub fn write(election: Election, losers: [Text], places: Places? = none) -> Sheet {
   claim terminates
 
   var count = Count.start(election), lots_drawn = 0
@@ -132,8 +139,8 @@ pub fn write(election: Election, losers: [Text], places: Places? = none) -> Text
       }
       :draw(tied) => {
         text += tie_for_last(election, rounds, count.last_hopefuls())
-        name =
-          losers.get(lots_drawn) else return "{text}{balance(count, places)}\n{advice(count)}\n"
+        name = losers.get(lots_drawn)
+          else return Sheet { text: text + balance(count, places), at_lot: count }
 
         loser = find_loser(election, tied, name)
         text += "  {election.names[loser]} loses the lot, and is out.\n"
@@ -148,7 +155,8 @@ pub fn write(election: Election, losers: [Text], places: Places? = none) -> Text
       }
       :finish(board) => {
         if losers.get(lots_drawn) is some(name) { fail WrongLoser.no_lot_left(name) }
-        return "{text}{balance(count, places)}\nThe board: {election.names_of(board)}\n"
+        text += "{balance(count, places)}\nThe board: {election.names_of(board)}\n"
+        return Sheet { text, at_lot: none }
       }
     }
   }

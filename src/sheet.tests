@@ -5,8 +5,14 @@ import ./samples { Sketch, close_election, election_of, hard_cases, surplus_elec
 const fractional = "A, B, C; 4: A > B; 2: A > C; A; 2: B; 3: C"
 const tied = "A, B, C, D, E; A > C; B > C; 2: C"
 
+// The rounds, and then any advice.
+fn printed(election: Election, losers: [Text], places: Places? = none) -> Text {
+  sheet = write(election, losers, places)
+  if sheet.advice() is some(advice) { "{sheet.text}\n{advice}\n" } else { sheet.text }
+}
+
 test "each round shows where the votes are" {
-  expect write(election_of(2, fractional), []) == """
+  expect printed(election_of(2, fractional), []) == """
     12 ballots, 3 candidates, 2 seats. The quota is 5.
 
     Round 1
@@ -29,24 +35,24 @@ test "each round shows where the votes are" {
 }
 
 test "the sheet stops at the first lot that isn't drawn yet" {
-  sheet = write(election_of(1, tied), [])
+  sheet = printed(election_of(1, tied), [])
   expect sheet.contains("  D, E have no votes, and all go out in any order.\n")
   expect sheet.contains(
     "  Tied for last: A, B.\n  4 held + 0 transferred + 0 exhausted = 4\n\nA lot"
   )
-  expect write(election_of(1, tied), ["B"]).contains("  B loses the lot, and is out.\n")
+  expect printed(election_of(1, tied), ["B"]).contains("  B loses the lot, and is out.\n")
 }
 
 test "it says whether that lot needs witnesses" {
   election = election_of(1, "A, B, C, D; A; B; 3: C; 3: D")
-  expect write(election, []).ends_with("a later draw still decides the board.\n")
-  expect write(election, ["A"]).ends_with("members should witness it.\n")
-  expect write(election_of(1, tied), []).ends_with("the board is the same however it falls.\n")
+  expect printed(election, []).ends_with("a later draw still decides the board.\n")
+  expect printed(election, ["A"]).ends_with("members should witness it.\n")
+  expect printed(election_of(1, tied), []).ends_with("the board is the same however it falls.\n")
 }
 
 test "a loser has to be in the tie" {
-  expect write(election_of(1, tied), ["C"]) fails :not_tied("C", "A, B")
-  expect write(election_of(1, tied), ["B", "A"]) fails :no_lot_left("A")
+  expect printed(election_of(1, tied), ["C"]) fails :not_tied("C", "A, B")
+  expect printed(election_of(1, tied), ["B", "A"]) fails :no_lot_left("A")
 }
 
 fn model_figure(votes: Value, places: Places?) -> Text {
@@ -168,7 +174,7 @@ fn model_sheets(election: Election, places: Places?) -> Map<List<Text>, Text> {
 
 fn check_sheets(election: Election, places: Places? = none) {
   for lost, sheet in model_sheets(election, places) {
-    expect write(election, lost, places) == sheet
+    expect printed(election, lost, places) == sheet
   }
 }
 
@@ -209,7 +215,7 @@ test "every sheet in decimals is the slow count's in awkward elections" {
 test "the decimals that are read out add up to the ballots cast" {
   places = each(1..=6)
   for seed in 0..200 {
-    sheet = write(surplus_election(u64(seed), :lot), [], places)
+    sheet = printed(surplus_election(u64(seed), :lot), [], places)
     for line in sheet.lines().filter(line => line.contains(" held + ")) {
       figures = line.words().filter(word => word.has('.'))
       expect figures.filter_map(figure => figure.replace(".", "").to_int()).sum()
@@ -229,23 +235,23 @@ test "decimals change no decision, lot or advice" {
   set_time_limit(120s)
   for election in awkward_elections(each(TieRule.all)) {
     for lost, _ in model_sheets(election, none) {
-      exact = decisions(write(election, lost))
-      for places in 1..=6 { expect decisions(write(election, lost, places)) == exact }
+      exact = decisions(printed(election, lost))
+      for places in 1..=6 { expect decisions(printed(election, lost, places)) == exact }
     }
   }
 }
 
 test "candidates with no votes take up one of the rounds that are looked at" {
   election = election_of(1, "A, B, C, X, Y, Z; 3: A; 2: B; C > B", :backward)
-  expect write(election, []).contains("  Tied for last: A, B.\n  Fewest in round 2: B.\n")
+  expect printed(election, []).contains("  Tied for last: A, B.\n  Fewest in round 2: B.\n")
 }
 
 test "each lot takes the next name" {
-  expect write(election_of(1, "A, B, C; A; B; C"), ["A", "B"]).ends_with("The board: C\n")
+  expect printed(election_of(1, "A, B, C; A; B; C"), ["A", "B"]).ends_with("The board: C\n")
 }
 
 test "candidates with no votes draw lots if one of them is needed" {
   election = election_of(2, "A, B, C, D; 5: A")
-  expect write(election, []).contains("  Tied for last: B, C, D.\n")
-  expect write(election, ["D", "B"]).ends_with("The board: A, C\n")
+  expect printed(election, []).contains("  Tied for last: B, C, D.\n")
+  expect printed(election, ["D", "B"]).ends_with("The board: A, C\n")
 }

@@ -27,3 +27,8 @@ expect_text err "2 candidates can't fill 3 seats"
 
 expect_exit 2 "$PROGRAM" missing --seats 1
 expect_text err 'no such file or folder'
+
+if [ -w /dev/full ]; then
+  expect_exit 3 sh -c '"$PROGRAM" ballots --seats 1 --rounds > /dev/full'
+  expect_text err 'the output is incomplete'
+fi
