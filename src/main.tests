@@ -610,3 +610,83 @@ test "a remark after the candidates isn't read as names" with scenarios {
     "line 1: the name \"Cy # Di withdrew\" can't have a word that begins with #: a comment needs its own line",
   )
 }
+
+test "a figure that's rounded down to make the sum is pointed out" with scenarios {
+  ballots = "A, B, C, D; 3: B; B > D; 2: C; D"
+  check_output("--seats 2 --rounds --decimals 1", ballots, """
+    7 ballots, 4 candidates, 2 seats. The quota is 3.
+
+    Round 1
+      A  0.0
+      B  4.0
+      C  2.0
+      D  1.0
+      B has a quota, and is elected.
+      6.0 held + 1.0 transferred + 0.0 exhausted = 7
+
+    Round 2
+      A  0.0
+      B  3.0  elected
+      C  2.0
+      D  1.3
+      A is last, and is out.
+      6.2 held + 0.0 transferred + 0.8 exhausted = 7
+      Held is rounded down so that the figures add up.
+
+    Round 3
+      B  3.0  elected
+      C  2.0
+      D  1.3
+      D is last, and is out.
+      5.0 held + 1.3 transferred + 0.7 exhausted = 7
+      Exhausted is rounded down so that the figures add up.
+
+    The board: B, C
+
+    """)
+}
+
+test "a figure that's rounded up to make the sum is pointed out" with scenarios {
+  ballots = "Ada, Bo, Cy, Di, Ed; 2: Ada; 2: Ada > Di; 2: Ada > Ed; 4: Bo; 3: Cy; Ed"
+  check_output("--seats 2 --ties backward --rounds --decimals 2", ballots, """
+    14 ballots, 5 candidates, 2 seats. The quota is 5.
+    Ties are broken backward, then by lot.
+
+    Round 1
+      Ada  6.00
+      Bo   4.00
+      Cy   3.00
+      Di   0.00
+      Ed   1.00
+      Ada has a quota, and is elected.
+      13.00 held + 1.00 transferred + 0.00 exhausted = 14
+
+    Round 2
+      Ada  5.00  elected
+      Bo   4.00
+      Cy   3.00
+      Di   0.33
+      Ed   1.33
+      Di is last, and is out.
+      13.34 held + 0.33 transferred + 0.33 exhausted = 14
+      Held is rounded up so that the figures add up.
+
+    Round 3
+      Ada  5.00  elected
+      Bo   4.00
+      Cy   3.00
+      Ed   1.33
+      Ed is last, and is out.
+      12.00 held + 1.33 transferred + 0.67 exhausted = 14
+
+    Round 4
+      Ada  5.00  elected
+      Bo   4.00
+      Cy   3.00
+      Cy is last, and is out.
+      9.00 held + 3.00 transferred + 2.00 exhausted = 14
+
+    The board: Ada, Bo
+
+    """)
+}
