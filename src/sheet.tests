@@ -101,10 +101,18 @@ fn model_balance(
   }
 
   cast = election.ballots_cast()
-  var parts: List<Value> = [held, moving, round.exhausted]
-  if places is some(digits) { parts = model_rounding(parts, cast, digits) }
+  exact: List<Value> = [held, moving, round.exhausted]
+  parts = if places is some(digits) { model_rounding(exact, cast, digits) } else { exact }
   shown = parts.map(part => model_figure(part, places))
-  "  {shown[0]} held + {shown[1]} transferred + {shown[2]} exhausted = {cast}\n"
+  var text = "  {shown[0]} held + {shown[1]} transferred + {shown[2]} exhausted = {cast}\n"
+  for at, name in ["Held", "Transferred", "Exhausted"] {
+    if shown[at] == model_figure(exact[at], places) { continue }
+
+    direction = if exact[at].is_below(parts[at]) { "up" } else { "down" }
+    text += "  {name} is rounded {direction} so that the figures add up.\n"
+  }
+
+  text
 }
 
 fn model_tie(election: Election, round: Round) -> Text {
@@ -224,10 +232,33 @@ test "the decimals that are read out add up to the ballots cast" {
   }
 }
 
-// Leaves out the candidates' votes and the balances.
+test "every sheet in decimals is the slow count's where a figure gives way" {
+  set_time_limit(120s)
+  var notes = Set<Text>()
+  for to_b in 1..=6 {
+    for to_c in 1..=6 {
+      for to_nobody in 1..=6 {
+        election = election_of(2, "A, B, C, D; {to_b}: A > B; {to_c}: A > C; {to_nobody}: A; 2: D")
+        for places in 1..=2 {
+          check_sheets(election, places)
+          for line in write(election, [], places).text.lines() {
+            if line.contains(" is rounded ") { notes.add(line.cut_text(" so that").0.trim()) }
+          }
+        }
+      }
+    }
+  }
+
+  // Or this wouldn't be a test of them. Exhausted only gives way if a half would have gone up.
+  expect notes
+    == Set.of(["Held is rounded down", "Held is rounded up", "Exhausted is rounded down"])
+}
+
+// Leaves out the candidates' votes, the balances, and the lines on how those were rounded.
 fn decisions(sheet: Str) -> List<Text> {
   sheet.lines()
     .filter(line => line.ends_with(".") or not line.starts_with("  "))
+    .filter(line => not line.ends_with(" so that the figures add up."))
     .map(line => "{line}")
 }
 
