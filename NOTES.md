@@ -2,7 +2,6 @@
 
 ## Open questions about the spec
 - **Should Turkish capitals count as a difference only in case?** Rule 13 goes by Unicode's default pairs, as the ticket keeps today's comparison. Those pair I with i, so "IŞIK" and "Işık" are accepted as two candidates.
-- **With `--decimals`, which figure should give way when the nearest ones don't add up?** The ticket rounds each to the nearest, which can give "4.33 held + 0.33 transferred + 0.33 exhausted = 5". That breaks rule 1, in about one round in six of our trials with sixty ballots. We keep rule 1, and on just those lines round held the other way, or exhausted if held needs no rounding. The alternative is to show the nearest figures, and let the minutes have a sum that's wrong in its last digit.
 
 ## Rules that must always hold
 The first eight hold whichever rule `--ties` chooses.
@@ -19,6 +18,7 @@ The first eight hold whichever rule `--ties` chooses.
 11. `--decimals` never changes who is elected, who goes out, which lots are needed, or the advice on witnesses.
 12. Without `--decimals`, the report and the rounds show votes as exact fractions.
 13. No two accepted names differ only in case, invisible characters, or the kind or number of spaces in a gap.
+14. With `--decimals`, every figure that isn't the nearest is pointed out on the next line. A figure only gives way where the nearest ones would break rule 1. It's held, or exhausted if held needs no rounding.
 
 ## Other rules
 - The quota is Droop's: the ballots divided by one more than the seats, rounded down, plus one. It doesn't fall as ballots are exhausted. Blank or spoiled ballots can't be entered, and don't count toward it.

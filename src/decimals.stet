@@ -55,7 +55,26 @@ fn rest_of(cast: Nat, one: Figure, other: Figure) -> Figure {
   Figure { steps: steps else panic("two figures are within the total"), places: one.places }
 }
 
-pub data Balance { held: Figure, transferred: Figure, exhausted: Figure }
+pub type Direction = up | down
+
+// The figure of a balance that gave way, and which side of the exact votes it's on.
+pub type Adjustment = held(Direction) | exhausted(Direction)
+
+// Returns none if this is the nearest figure.
+fn Figure.departure(self, votes: Nat, scale: Nat) -> Direction? {
+  claim (result is none) == @is_nearest(votes, scale)
+  claim if result is some(direction) { (direction == :up) == (@excess(votes, scale) > 0) }
+
+  order = @steps.compare(nearest(votes, scale, @places).steps)
+  if order == 0 { none } else if order > 0 { :up } else { :down }
+}
+
+pub data Balance {
+  held: Figure,
+  transferred: Figure,
+  exhausted: Figure,
+  adjustment: Adjustment? = none,
+}
 
 spec fn Balance.adds_up_to(self, cast: Int, places: Places) -> Bool {
   @held.places == places
@@ -90,6 +109,15 @@ pub fn balance(count: Count, places: Places) -> Balance {
   claim result.held.is_within_a_step(exact.total_held(), exact.scale)
   claim result.exhausted.is_within_a_step(exact.exhausted, exact.scale)
 
+  // A figure is pointed out exactly when it isn't the nearest, as "up" if it's above the votes.
+  claim match result.adjustment {
+    none => is_held_nearest and is_exhausted_nearest
+    some(:held(direction)) => not is_held_nearest
+      and (direction == :up) == (result.held.excess(exact.total_held(), exact.scale) > 0)
+    some(:exhausted(direction)) => not is_exhausted_nearest
+      and (direction == :up) == (result.exhausted.excess(exact.exhausted, exact.scale) > 0)
+  }
+
   tally = count.tally()
   cast = Nat.from_u64(u64(count.cast))
   held = nearest(tally.total_held(), tally.scale, places)
@@ -101,10 +129,13 @@ pub fn balance(count: Count, places: Places) -> Balance {
     )
     rest = rest_of(cast, transferred, exhausted)
     proof never_a_step_short(rest, tally.total_held(), tally.scale)
-    Balance { held: rest, transferred, exhausted }
+    adjustment = rest.departure(tally.total_held(), tally.scale).map(way => Adjustment.held(way))
+    Balance { held: rest, transferred, exhausted, adjustment }
   } else {
     proof two_fit(held, tally.total_held(), transferred, tally.transferred, tally.scale, count.cast)
-    Balance { held, transferred, exhausted: rest_of(cast, held, transferred) }
+    rest = rest_of(cast, held, transferred)
+    adjustment = rest.departure(tally.exhausted, tally.scale).map(way => Adjustment.exhausted(way))
+    Balance { held, transferred, exhausted: rest, adjustment }
   }
 
   proof excesses_cancel(figures, count, places)

@@ -2,7 +2,7 @@
 import big { Nat }
 import ./ballot_file
 import ./count { Count, Tally, last_placed }
-import ./decimals { Places }
+import ./decimals { Adjustment, Places }
 import ./draws
 import ./election { Candidate, Election }
 import ./fraction { Fraction }
@@ -44,10 +44,17 @@ fn balance_line<T: Shown>(held: T, transferred: T, exhausted: T, cast: Int) -> T
   "  {held} held + {transferred} transferred + {exhausted} exhausted = {cast}\n"
 }
 
+table adjustment_line(adjustment: Adjustment?) -> Text {
+  none                  => ""
+  some(:held(way))      => "  Held is rounded {way.name} so that the figures add up.\n"
+  some(:exhausted(way)) => "  Exhausted is rounded {way.name} so that the figures add up.\n"
+}
+
 fn balance(count: Count, places: Places?) -> Text {
   if places is some(digits) {
     rounded = decimals.balance(count, digits)
     return balance_line(rounded.held, rounded.transferred, rounded.exhausted, count.cast)
+      + adjustment_line(rounded.adjustment)
   }
 
   tally = count.tally()
