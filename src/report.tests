@@ -1,6 +1,8 @@
 import ./election { TieRule }
 import ./model { History, Round, Value }
-import ./samples { Sketch, close_election, election_of, forked_election, hard_cases, lookalikes }
+import ./samples {
+  Sketch, close_election, election_of, forked_election, hard_cases, lookalikes, paired_election,
+}
 
 test "the likeliest candidates and boards come first" {
   expect write(election_of(1, "Cy, Bo, Ada; Ada > Bo; Bo > Ada; Cy > Ada")).starts_with("""
@@ -108,7 +110,7 @@ fn descriptions(report: Str) -> List<Text> {
   entries = report.split_text("\n\n").filter(paragraph => paragraph.starts_with("Tie "))
   entries.map(entry => {
     (_, some(unnumbered)) = entry.cut(':') else panic("an entry begins with its number")
-    facts = unnumbered.cut_text("  If out").0.cut_text("  Then:").0
+    facts = unnumbered.cut_text("  Nobody's").0.cut_text("  If out").0.cut_text("  Then:").0
     facts.lines().filter(line => not line.starts_with("  Chance")).join("\n")
   })
 }
@@ -125,6 +127,9 @@ test "no two ties are described alike" (sketch: Sketch, seed: u64) {
   check_ties_differ(forked_election(seed, tie_rule))
   check_ties_differ(close_election(seed, tie_rule))
 }
+
+const only_pairings =
+  "  Nobody's chance of a seat depends on this lot, but who sits with whom does."
 
 // What the report should say, by the slow count. Only the ties' numbers come from the real report,
 // and each of those has to go with just one of the slow count's situations.
@@ -225,7 +230,8 @@ fn ModelReport.stakes(self, round: Round, tied: [Candidate]) -> Text {
     rows.push(row)
   }
 
-  indented_table(rows, [])
+  note = if affected.is_empty() { "{only_pairings}\n" } else { "" }
+  note + indented_table(rows, [])
 }
 
 fn ModelReport.has_lookalike(self, round: Round, tied: [Candidate]) -> Bool {
@@ -350,4 +356,26 @@ test "every figure in the report is the slow count's where earlier rounds narrow
 
   // Or this wouldn't be a test of them.
   expect with_spared >= 10 and with_lookalikes >= 10 and with_several_ways >= 1
+}
+
+test "every draw to witness shows chances that differ, or else says why it matters" {
+  set_time_limit(120s)
+  tie_rule = each(TieRule.all)
+  var with_chances = 0, without = 0
+  for seed in 0..40 {
+    election = paired_election(u64(seed), tie_rule)
+    report = write(election)
+    lines = report.lines()
+    for at, line in lines {
+      if not line.starts_with("  If out") { continue }
+
+      has_chances = not line.ends_with("Then")
+      expect (lines[at - 1] == only_pairings) == not has_chances
+      if has_chances { with_chances += 1 } else { without += 1 }
+    }
+
+    expect report == ModelReport(election).text()
+  }
+
+  expect with_chances >= 10 and without >= 10  // Or this wouldn't be a test of them.
 }

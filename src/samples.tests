@@ -40,6 +40,20 @@ pub const pairings = """
   6: X > Y; X > C; X > D; 6: Y > X; Y > A; Y > B
   """
 
+// Returns `pairings` with its candidates in any order. There may be two more, who go out first and
+// may upset the balance.
+pub fn paired_election(seed: u64, tie_rule: TieRule) -> Election {
+  var rng = random.new(seed), names: List<Text> = ["A", "B", "C", "D", "X", "Y"]
+  var ballots: Text = pairings.cut('\n').1 else panic("the candidates have their own line")
+  for extra in ["P", "Q"][..rng.below(3)] {
+    ballots += if rng.below(2) == 0 { "; {extra}" } else { "; {extra} > {names[rng.below(6)]}" }
+    names.push(extra)
+  }
+
+  rng.shuffle(edit names)
+  election_of(2, "{names.join(", ")}; {ballots}", tie_rule)
+}
+
 // For two seats. Xan and Yul both go out, and the first of them elects Ada, so only the other's
 // votes go further. Either way Pat and Quin tie next, but that only matters if Di got those votes.
 pub const lookalikes = """
