@@ -170,10 +170,12 @@ fn Report.situation(self, id: TieId) -> Text {
   text
 }
 
-// Shows what each result of the lot does to the candidates whose chances depend on it.
+// Shows what each result of the lot does to the candidates whose chances depend on it. If there are
+// none, it says why the lot still matters.
 fn Report.stakes(self, tie: Tie) -> Text {
   branch_odds = tie.branches.map(branch => @draws.odds(branch.next))
-  var rows: List<List<Text>> = [["If out", "Then"]]
+  headings: List<Text> = ["If out", "Then"]
+  var rows: List<List<Text>> = [headings]
   for branch in tie.branches {
     rows.push([@election.names[branch.loser], @outcome(branch.next)])
   }
@@ -186,7 +188,9 @@ fn Report.stakes(self, tie: Tie) -> Text {
     for index, chance in chances { rows[index + 1].push("{chance}") }
   }
 
-  indented_table(rows, [])
+  if rows[0] != headings { return indented_table(rows, []) }
+  "  Nobody's chance of a seat depends on this lot, but who sits with whom does.\n"
+    + indented_table(rows, [])
 }
 
 fn Report.sequels(self, tie: Tie) -> Text {
