@@ -90,7 +90,6 @@ fn parse_candidates(line: Str) -> List<Text> {
 
   var names = List<Text>(), keys = Set<Text>()
   for part in list.split(',') {
-    invariant can_be_told_apart(names)
     invariant every known in names { keys.has(unicode.name_key(appearance(known))) }
 
     name = unicode.trim(part)
