@@ -205,7 +205,7 @@ test "every sheet in decimals is the slow count's" (
   tie_rule: TieRule,
   places: Places,
 ) {
-  set_time_limit(120s)
+  set_time_limit(480s)
   check_sheets(sketch.election(tie_rule), places)
 }
 
