@@ -1,4 +1,4 @@
-import ./samples { Sketch }
+import ./testing/samples { Sketch }
 
 fn refusal(file: [u8], seats: Positive = 1) -> Text {
   _ = parse(file, seats) catch problem { return problem.message() }

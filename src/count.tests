@@ -1,4 +1,4 @@
-import ./samples { Sketch, election_of }
+import ./testing/samples { Sketch, election_of }
 
 fn Count.after(self, loser: Candidate) -> Count {
   var next = copy self

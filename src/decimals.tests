@@ -1,5 +1,5 @@
-import ./model
-import ./samples { election_of }
+import ./testing/samples { election_of }
+import ./testing/value
 
 fn shown(votes: u64, scale: u64, places: Places) -> Text {
   "{nearest(Nat.from_u64(votes), Nat.from_u64(scale), places)}"
@@ -20,7 +20,7 @@ test "a figure has all its places, however small or large it is" {
 test "a figure is what long division gives" (votes: u16, parts: u8, places: Places) {
   scale = Int(parts) + 1
   expect shown(votes, u64(scale), places)
-    == model.ratio(votes, scale).rounded(places).decimal(places)
+    == value.ratio(votes, scale).rounded(places).decimal(places)
 }
 
 // For two seats. A is elected by these ballots, the surplus moves on, and then B goes out.

@@ -1,8 +1,8 @@
 import random
 import ./election { Ballot, Positive, Ranking, TieRule }
-import ./model { History, parts }
 import ./odds { seat_chance }
-import ./samples { Sketch, close_election, election_of, pairings }
+import ./testing/samples { Sketch, close_election, election_of, pairings }
+import ./testing/slow_count { History, parts }
 
 fn odds_of(election: Election) -> Odds {
   draws = follow(election)
@@ -77,7 +77,7 @@ test "elections of sixty ballots agree with the slow count" {
   for seed in 0..250 {
     election = Election { ..sixty_ballots(u64(seed)), tie_rule }
     odds = odds_of(election)
-    expect odds == model_odds(model.histories(election))
+    expect odds == model_odds(slow_count.histories(election))
     if odds.size > 1 { open += 1 }
   }
 
@@ -87,7 +87,7 @@ test "elections of sixty ballots agree with the slow count" {
 test "the odds are those of following every draw one by one" (sketch: Sketch) {
   set_time_limit(120s)
   election = sketch.election(each(TieRule.all))
-  expect odds_of(election) == model_odds(model.histories(election))
+  expect odds_of(election) == model_odds(slow_count.histories(election))
 }
 
 test "looking back agrees with the slow count, and gives no board that lots alone couldn't" {
@@ -97,7 +97,7 @@ test "looking back agrees with the slow count, and gives no board that lots alon
     by_rounds = [TieRule.backward, TieRule.forward].map(tie_rule => {
       election = close_election(u64(seed), tie_rule)
       odds = odds_of(election)
-      expect odds == model_odds(model.histories(election))
+      expect odds == model_odds(slow_count.histories(election))
       expect odds.all((board, _) => by_lot.has(board))
       odds
     })
@@ -199,7 +199,7 @@ test "a tie is harmless exactly when all histories through it end alike" (sketch
   set_time_limit(120s)
   election = sketch.election(each(TieRule.all))
   draws = follow(election)
-  histories = model.histories(election)
+  histories = slow_count.histories(election)
   for history in histories {
     for (id, before) in draws.route(history) {
       others = histories.filter(other => other.losers.first_items(before.size) == before)
@@ -212,7 +212,7 @@ test "a tie's chance is that of the histories through it" (sketch: Sketch) {
   election = sketch.election(each(TieRule.all))
   draws = follow(election)
   var shares = List.filled(draws.ties.size, 0)
-  for history in model.histories(election) {
+  for history in slow_count.histories(election) {
     for (id, _) in draws.route(history) { shares[id] += parts / history.one_in }
   }
 
@@ -222,7 +222,7 @@ test "a tie's chance is that of the histories through it" (sketch: Sketch) {
 test "nobody is in a lot with a candidate from whom an earlier round separates them" (seed: u64) {
   election = close_election(seed, each(:backward, :forward))
   draws = follow(election)
-  for history in model.histories(election) {
+  for history in slow_count.histories(election) {
     for (id, before) in draws.route(history) {
       lot = draws.ties[id].branches.map(branch => branch.loser)
       for round in history.rounds.filter(round => round.losers.size <= before.size) {

@@ -1,8 +1,9 @@
 import ./election { TieRule }
-import ./model { History, Round, Value }
-import ./samples {
+import ./testing/samples {
   Sketch, close_election, election_of, forked_election, hard_cases, lookalikes, paired_election,
 }
+import ./testing/slow_count { History, Round }
+import ./testing/value { Value }
 
 test "the likeliest candidates and boards come first" {
   expect write(election_of(1, "Cy, Bo, Ada; Ada > Bo; Bo > Ada; Cy > Ada")).starts_with("""
@@ -144,15 +145,15 @@ type ModelReport {
 }
 
 fn ModelReport.new(election: Election) -> ModelReport {
-  histories = model.histories(election)
+  histories = slow_count.histories(election)
   var boards = Set.of(histories.map(history => history.board)).keys().sorted()
-  odds = Map.of(boards, board => (board, model.chance(histories, each => each.board == board)))
+  odds = Map.of(boards, board => (board, slow_count.chance(histories, each => each.board == board)))
   boards.sort_with((a, b) => odds[b].is_below(odds[a]))
 
   real = Report(election)
   var tie_numbers = Map<List<Candidate>, Int>(), tie_rounds = Map<List<Candidate>, Round>()
   var tie_parts = Map<Int, Int>(), arrivals = Set<(Int, Candidate, Int)>()
-  var situations = Map<Int, model.Situation>()
+  var situations = Map<Int, slow_count.Situation>()
   for history in histories {
     var stop = copy real.draws.first
     var last_lot: (Int, Candidate)? = none
@@ -163,13 +164,13 @@ fn ModelReport.new(election: Election) -> ModelReport {
       :tie(id) = stop else panic("the slow count has a tie here")
       number = real.tie_entries[id].number
       if not tie_numbers.has(round.losers) {
-        situation = model.situation(rounds[..=at], election.tie_rule)
+        situation = slow_count.situation(rounds[..=at], election.tie_rule)
         expect situations.all((other, known) => (other == number) == (known == situation))
         situations[number] = situation
       }
 
       tie_numbers[round.losers] = number
-      tie_parts.get_or_insert(number, 0) += model.parts / history.one_in
+      tie_parts.get_or_insert(number, 0) += slow_count.parts / history.one_in
       tie_rounds[round.losers] = round
       loser = history.losers[round.losers.size]
       if last_lot is some((earlier, lost)) { arrivals.add((earlier, lost, number)) }
@@ -184,7 +185,7 @@ fn ModelReport.new(election: Election) -> ModelReport {
 }
 
 fn ModelReport.seat_chance(self, losers: [Candidate], candidate: Candidate) -> Value {
-  model.chance(model.after(@histories, losers), history => history.board.has(candidate))
+  slow_count.chance(slow_count.after(@histories, losers), history => history.board.has(candidate))
 }
 
 fn ModelReport.summary(self) -> Text {
@@ -198,7 +199,7 @@ fn ModelReport.summary(self) -> Text {
   }
 
   for at, board in @boards {
-    chance = model.chance(@histories, history => history.board == board)
+    chance = slow_count.chance(@histories, history => history.board == board)
     boards.push(["Board {at + 1}", "{chance}", chance.percent(), @election.names_of(board)])
   }
 
@@ -207,7 +208,7 @@ fn ModelReport.summary(self) -> Text {
 }
 
 fn ModelReport.outcome(self, losers: [Candidate]) -> Text {
-  open = model.after(@histories, losers)
+  open = slow_count.after(@histories, losers)
   if open.any(history => history.board != open[0].board) { return "tie {@tie_numbers[losers]}" }
   "board {(@boards.find(open[0].board) else panic("every board is listed")) + 1}"
 }
@@ -257,7 +258,7 @@ fn ModelReport.lots_before(self, number: Int) -> Text {
 
 fn ModelReport.situation(self, round: Round, tied: [Candidate]) -> Text {
   number = @tie_numbers[round.losers]
-  chance = model.ratio(@tie_parts[number], model.parts)
+  chance = value.ratio(@tie_parts[number], slow_count.parts)
   votes = "{round.votes[tied[0]]} votes"
   everyone = List.filled_by(@election.names.size, at => Candidate(at))
   out = everyone.filter(each => not round.running.has(each) and not round.winners.has(each))
@@ -296,7 +297,7 @@ fn ModelReport.text(self) -> Text {
   var ties = Map<Int, (Verdict, Text)>()
   for losers, round in @tie_rounds {
     // Routes that share a number have to agree on all that's said of their tie.
-    verdict = model.verdict(@histories, losers)
+    verdict = slow_count.verdict(@histories, losers)
     tie = (verdict, @tie(round, verdict))
     expect ties.get_or_insert(@tie_numbers[losers], tie) == tie
   }

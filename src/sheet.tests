@@ -1,6 +1,7 @@
 import ./election { TieRule }
-import ./model { History, Round, Value, whole }
-import ./samples { Sketch, close_election, election_of, hard_cases, surplus_election }
+import ./testing/samples { Sketch, close_election, election_of, hard_cases, surplus_election }
+import ./testing/slow_count { History, Round }
+import ./testing/value { Value, whole }
 
 const fractional = "A, B, C; 4: A > B; 2: A > C; A; 2: B; 3: C"
 const tied = "A, B, C, D, E; A > C; B > C; 2: C"
@@ -65,7 +66,7 @@ fn model_rounding(exact: [Value], cast: Int, places: Places) -> List<Value> {
   total = parts[0].plus(parts[1]).plus(parts[2])
   giving_way = if parts[0].equals(exact[0]) { 2 } else { 0 }
   if not total.equals(whole(cast)) {
-    step = model.ratio(if total.is_below(whole(cast)) { 1 } else { -1 }, 10.pow(places))
+    step = value.ratio(if total.is_below(whole(cast)) { 1 } else { -1 }, 10.pow(places))
     parts[giving_way] = parts[giving_way].plus(step)
   }
 
@@ -150,7 +151,7 @@ table model_advice(verdict: draws.Verdict) -> Str {
 
 // Returns what the slow count would print, for each list of names that `--lost` can be given.
 fn model_sheets(election: Election, places: Places?) -> Map<List<Text>, Text> {
-  histories = model.histories(election)
+  histories = slow_count.histories(election)
   var sheets = Map<List<Text>, Text>()
   for history in histories {
     var text = report.heading(election), lost = List<Text>()
@@ -161,7 +162,7 @@ fn model_sheets(election: Election, places: Places?) -> Map<List<Text>, Text> {
       if round.event is :draw(_, loser) {
         text += model_tie(election, round)
         if not sheets.has(lost) {
-          advice = model_advice(model.verdict(histories, round.losers))
+          advice = model_advice(slow_count.verdict(histories, round.losers))
           sheets[lost] =
             "{text}{model_balance(election, round, [], [], places)}\nA lot is needed. {advice}\n"
         }

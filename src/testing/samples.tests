@@ -1,7 +1,7 @@
 // Elections for the tests to use.
 import random
-import ./ballot_file
-import ./election { Ballot, Election, Positive, Ranking, TieRule }
+import ../ballot_file
+import ../election { Ballot, Election, Positive, Ranking, TieRule }
 
 // Reads an election such as "A, B; 2: A > B; B", which begins with its candidates.
 pub fn election_of(seats: Positive, lines: Str, tie_rule: TieRule = :lot) -> Election {
@@ -15,18 +15,18 @@ pub fn election_of(seats: Positive, lines: Str, tie_rule: TieRule = :lot) -> Ele
 type Pick = Int where 0 <= it < 60
 
 // A generated election. It has few candidates and few ballots, so that ties are common.
-pub data Sketch { candidates: Pick, seats: Pick, first: Paper, others: List<Paper> }
-pub data Paper { favorite: Pick, later: List<Pick>, copies: Pick }
+pub data Sketch { candidates: Pick, seats: Pick, first: BallotSketch, others: List<BallotSketch> }
+pub data BallotSketch { favorite: Pick, later: List<Pick>, copies: Pick }
 
 pub fn Sketch.election(self, tie_rule: TieRule = :lot) -> Election {
   size = 6 - @candidates % 6
   var ballots: List<Ballot> = [@first.ballot(size)]
-  for paper in @others { ballots.push(paper.ballot(size)) }
+  for other in @others { ballots.push(other.ballot(size)) }
   names = List.filled_by(size, at => "C{at}")
   Election { names, ballots, seats: 1 + @seats % size, tie_rule }
 }
 
-fn Paper.ballot(self, candidates: Int) -> Ballot {
+fn BallotSketch.ballot(self, candidates: Int) -> Ballot {
   var ranking: Ranking = [@favorite % candidates]
   for pick in @later { ranking.push_unique(pick % candidates) }
   Ballot { ranking, copies: 1 + @copies % 3 }

@@ -1,97 +1,13 @@
 // A slow count, written from the rules. It moves single ballots, merges nothing, and has its own
 // arithmetic.
-import big { Integer }
-import ./draws { Verdict }
-import ./election { Board, Candidate, Election, Ranking, TieRule }
+import ../draws { Verdict }
+import ../election { Board, Candidate, Election, Ranking, TieRule }
+import ./value { Value, ratio, whole }
 
-pub data Value { top: Integer, bottom: Integer }
-
-fn divide(a: Integer, b: Integer) -> big.Division {
-  a.div_rem_floor(b) else panic("division by zero")
-}
-
-fn gcd(a: Integer, b: Integer) -> Integer {
-  var larger = copy a, smaller = copy b
-  while not smaller.is_zero() {
-    larger = replace(edit smaller, divide(larger, smaller).remainder)
-  }
-
-  larger
-}
-
-pub Value is Shown {
-  fn text(self) -> Text {
-    common = gcd(@top, @bottom)
-    bottom = divide(@bottom, common).quotient
-    division = divide(divide(@top, common).quotient, bottom)
-    if division.remainder.is_zero() { return "{division.quotient}" }
-    "{division.quotient} {division.remainder}/{bottom}".trim_prefix("0 ")
-  }
-}
-
-pub fn ratio(top: Int, bottom: Int) -> Value {
-  Value { top: Integer.from_int(top), bottom: Integer.from_int(bottom) }
-}
-
-pub fn whole(n: Int) -> Value { ratio(n, 1) }
-
-pub fn Value.plus(self, other: Value) -> Value {
-  if @bottom == other.bottom { return Value { top: @top.add(other.top), bottom: @bottom } }
-  Value {
-    top: @top.mul(other.bottom).add(other.top.mul(@bottom)),
-    bottom: @bottom.mul(other.bottom),
-  }
-}
-
-fn Value.times(self, other: Value) -> Value {
-  Value { top: @top.mul(other.top), bottom: @bottom.mul(other.bottom) }
-}
-
-fn Value.inverse(self) -> Value { Value { top: @bottom, bottom: @top } }
-
-pub fn Value.is_below(self, other: Value) -> Bool {
-  @top.mul(other.bottom).compare(other.top.mul(@bottom)) < 0
-}
-
-pub fn Value.equals(self, other: Value) -> Bool {
-  not @is_below(other) and not other.is_below(self)
-}
-
-pub fn Value.percent(self) -> Text {
-  if @top.is_zero() { return "0%" }
-  if not @is_below(whole(1)) { return "100%" }
-
-  division = divide(@top.mul_int(1000), @bottom)
-  var tenths = division.quotient.to_int() else panic("a chance is at most 1")
-  if division.remainder.mul_int(2).compare(@bottom) >= 0 { tenths += 1 }
-  if tenths == 0 { return "<0.1%" }
-  if tenths == 1000 { ">99.9%" } else { "{tenths / 10}.{tenths % 10}%" }
-}
-
-// The nearest value with this many places. A half goes up.
-pub fn Value.rounded(self, places: Int) -> Value {
-  division = divide(@top.mul_int(10.pow(places)), @bottom)
-  is_half_or_more = division.remainder.mul_int(2).compare(@bottom) >= 0
-  top = division.quotient.add_int(if is_half_or_more { 1 } else { 0 })
-  Value { top, bottom: Integer.from_int(10.pow(places)) }
-}
-
-// Writes this many places by long division, and drops the rest.
-pub fn Value.decimal(self, places: Int) -> Text {
-  var division = divide(@top, @bottom)
-  var text = "{division.quotient}."
-  for _ in 0..places {
-    division = divide(division.remainder.mul_int(10), @bottom)
-    text += "{division.quotient}"
-  }
-
-  text
-}
-
-pub data Paper { ranking: Ranking, value: Value }
+pub data SingleBallot { ranking: Ranking, value: Value }
 
 data Room {
-  papers: List<Paper>,
+  ballots: List<SingleBallot>,
   running: List<Candidate>,
   winners: Board,
   seats: Int,
@@ -117,7 +33,7 @@ pub data Round {
   quota: Int,
   votes: Map<Candidate, Value>,
   exhausted: Value,
-  papers: List<Paper>,
+  ballots: List<SingleBallot>,
   last: List<Candidate> = [],  // if someone has to go out
   looks: List<Look> = [],
   event: Event,
@@ -151,9 +67,10 @@ pub data Situation {
 pub fn situation(rounds: [Round], tie_rule: TieRule) -> Situation {
   now = rounds[rounds.size - 1]
   var totals = Map<Ranking, Value>(), behind = List<(Candidate, Candidate)>()
-  for paper in now.papers.filter(paper => not paper.value.top.is_zero()) {
-    edit total = totals.get_or_insert(paper.ranking.filter(each => now.running.has(each)), whole(0))
-    total = total.plus(paper.value)
+  for ballot in now.ballots.filter(ballot => not ballot.value.is_zero()) {
+    edit total =
+      totals.get_or_insert(ballot.ranking.filter(each => now.running.has(each)), whole(0))
+    total = total.plus(ballot.value)
   }
 
   for one in now.running {
@@ -178,30 +95,30 @@ pub fn situation(rounds: [Round], tie_rule: TieRule) -> Situation {
 }
 
 pub fn histories(election: Election) -> List<History> {
-  var papers = List<Paper>()
-  for ballot in election.ballots {
-    for _ in 0..ballot.copies {
-      papers.push(Paper { ranking: ballot.ranking, value: whole(1) })
+  var ballots = List<SingleBallot>()
+  for bundle in election.ballots {
+    for _ in 0..bundle.copies {
+      ballots.push(SingleBallot { ranking: bundle.ranking, value: whole(1) })
     }
   }
 
   var quota = 1
-  while quota * (election.seats + 1) <= papers.size { quota += 1 }
+  while quota * (election.seats + 1) <= ballots.size { quota += 1 }
 
   running = List.filled_by(election.names.size, at => Candidate(at))
   (seats, tie_rule) = (election.seats, election.tie_rule)
-  Room { papers, running, winners: [], seats, quota, tie_rule }.histories([], 1, [])
+  Room { ballots, running, winners: [], seats, quota, tie_rule }.histories([], 1, [])
 }
 
-fn Room.holder(self, paper: Paper) -> Candidate? {
-  paper.ranking.first_where(candidate => @running.has(candidate))
+fn Room.holder(self, ballot: SingleBallot) -> Candidate? {
+  ballot.ranking.first_where(candidate => @running.has(candidate))
 }
 
 // The votes of `none` are those that are exhausted.
 fn Room.votes(self, candidate: Candidate?) -> Value {
   var total = whole(0)
-  for paper in @papers {
-    if @holder(paper) == candidate { total = total.plus(paper.value) }
+  for ballot in @ballots {
+    if @holder(ballot) == candidate { total = total.plus(ballot.value) }
   }
 
   total
@@ -215,13 +132,13 @@ fn Room.round(self, losers: List<Candidate>, event: Event) -> Round {
     quota: @quota,
     votes: Map.of(@running, candidate => (candidate, @votes(candidate))),
     exhausted: @votes(none),
-    papers: @papers,
+    ballots: @ballots,
     event,
   }
 }
 
 fn Room.must_all_go(self, last: [Candidate]) -> Bool {
-  @winners.size + @running.size - last.size >= @seats and @votes(last[0]).top.is_zero()
+  @winners.size + @running.size - last.size >= @seats and @votes(last[0]).is_zero()
 }
 
 fn Room.look_back(self, last: [Candidate], past: [Round]) -> List<Look> {
@@ -259,10 +176,10 @@ fn Room.histories(self, losers: List<Candidate>, one_in: Int, past: List<Round>)
   reached = @running.filter(candidate => not @votes(candidate).is_below(whole(@quota)))
   if not reached.is_empty() {
     var next = copy self
-    for edit paper in next.papers {
-      if @holder(paper) is some(holder) and reached.has(holder) {
+    for edit ballot in next.ballots {
+      if @holder(ballot) is some(holder) and reached.has(holder) {
         total = @votes(holder)
-        paper.value = paper.value.times(total.plus(whole(-@quota))).times(total.inverse())
+        ballot.value = ballot.value.times(total.plus(whole(-@quota))).times(total.inverse())
       }
     }
 
