@@ -1,7 +1,7 @@
 import random
-import ./election { Ballot, Positive, Ranking, TieRule }
+import ./election { Ballot, Positive, TieRule }
 import ./odds { seat_chance }
-import ./testing/samples { Sketch, close_election, election_of, pairings }
+import ./testing/samples { Sketch, bloc_election, close_election, election_of, pairings }
 import ./testing/slow_count { History, parts }
 
 fn odds_of(election: Election) -> Odds {
@@ -59,23 +59,11 @@ test "candidates with no votes go out together, unless some of them are needed" 
   expect chances(election_of(2, "A, B, C, D; 3: A")) == ["1", "1/3", "1/3", "1/3"]
 }
 
-// Returns sixty ballots that crowd toward the first of eight candidates.
-fn sixty_ballots(seed: u64) -> Election {
-  var rng = random.new(seed), ballots = List<Ballot>()
-  for _ in 0..20 {
-    var ranking = Ranking()
-    for _ in 0..=rng.below(5) { ranking.push_unique(rng.below(1 + rng.below(8))) }
-    ballots.push(Ballot { ranking, copies: 3 })
-  }
-
-  Election { names: List.filled_by(8, at => "C{at}"), ballots, seats: 1 + rng.below(6) }
-}
-
 test "elections of sixty ballots agree with the slow count" {
   tie_rule = each(TieRule.all)
   var open = 0
   for seed in 0..250 {
-    election = Election { ..sixty_ballots(u64(seed)), tie_rule }
+    election = bloc_election(u64(seed), tie_rule)
     odds = odds_of(election)
     expect odds == model_odds(slow_count.histories(election))
     if odds.size > 1 { open += 1 }

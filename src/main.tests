@@ -1,6 +1,6 @@
 // These tests run the real main on a simulated machine.
 import server/scenarios { CommandResult, run_command, start_command }
-import ./testing/samples { pairings }
+import ./testing/samples { file_of, pairings }
 
 const three_way = "candidates: Ada, Bo, Cy\nAda > Bo\nBo > Ada\nCy > Ada\n"
 const board: [u8] = embed "../examples/board.txt"
@@ -70,7 +70,7 @@ test "a reader that goes away ends the tool with 141" with scenarios {
 
 // Takes ballots such as "A, B; 2: A > B; B", which begin with their candidates.
 fn run_with(options: Str, ballots: Str) -> CommandResult {
-  run_command("- {options}", input: "candidates: {ballots.replace(";", "\n")}")
+  run_command("- {options}", input: file_of(ballots))
 }
 
 fn check_output(options: Str, ballots: Str, stdout: Str) {

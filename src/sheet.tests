@@ -1,5 +1,7 @@
 import ./election { TieRule }
-import ./testing/samples { Sketch, close_election, election_of, hard_cases, surplus_election }
+import ./testing/samples {
+  Sketch, awkward_elections, close_election, election_of, hard_cases, surplus_election,
+}
 import ./testing/slow_count { History, Round }
 import ./testing/value { Value, whole }
 
@@ -208,11 +210,6 @@ test "every sheet in decimals is the slow count's" (
 ) {
   set_time_limit(480s)
   check_sheets(sketch.election(tie_rule), places)
-}
-
-// Elections whose votes need rounding, or whose lots need advice.
-fn awkward_elections(tie_rule: TieRule) -> List<Election> {
-  hard_cases(tie_rule) + List.filled_by(12, seed => surplus_election(u64(seed), tie_rule))
 }
 
 test "every sheet in decimals is the slow count's in awkward elections" {

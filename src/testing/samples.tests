@@ -1,16 +1,18 @@
 // Elections for the tests to use.
 import random
 import ../ballot_file
-import ../election { Ballot, Election, Positive, Ranking, TieRule }
+import ../election { Ballot, Candidate, Election, Positive, Ranking, TieRule }
 
-// Reads an election such as "A, B; 2: A > B; B", which begins with its candidates.
+// Expands lines such as "A, B; 2: A > B; B", which begin with the candidates, into a ballot file.
+pub fn file_of(lines: Str) -> Text { "candidates: {lines.replace(";", "\n")}" }
+
 pub fn election_of(seats: Positive, lines: Str, tie_rule: TieRule = :lot) -> Election {
-  election = ballot_file.parse("candidates: {lines.replace(";", "\n")}", seats) catch problem {
-    panic("{problem.message()}")
-  }
+  election = ballot_file.parse(file_of(lines), seats) catch problem { panic("{problem.message()}") }
 
   Election { ..election, tie_rule }
 }
+
+fn numbered_names(size: Size) -> List<Text> { List.filled_by(size, at => "C{at}") }
 
 type Pick = Int where 0 <= it < 60
 
@@ -22,8 +24,7 @@ pub fn Sketch.election(self, tie_rule: TieRule = :lot) -> Election {
   size = 6 - @candidates % 6
   var ballots: List<Ballot> = [@first.ballot(size)]
   for other in @others { ballots.push(other.ballot(size)) }
-  names = List.filled_by(size, at => "C{at}")
-  Election { names, ballots, seats: 1 + @seats % size, tie_rule }
+  Election { names: numbered_names(size), ballots, seats: 1 + @seats % size, tie_rule }
 }
 
 fn BallotSketch.ballot(self, candidates: Int) -> Ballot {
@@ -72,7 +73,7 @@ pub fn forked_election(seed: u64, tie_rule: TieRule) -> Election {
   }
 
   ballots.push(Ballot { ranking: [0], copies: ballots.sum(ballot => ballot.copies) / 2 })
-  Election { names: List.filled_by(7, at => "C{at}"), ballots, seats: 2, tie_rule }
+  Election { names: numbered_names(7), ballots, seats: 2, tie_rule }
 }
 
 // Returns an election in which seven candidates start close together and gain a vote at a time, so
@@ -87,19 +88,38 @@ pub fn close_election(seed: u64, tie_rule: TieRule) -> Election {
     }
   }
 
-  Election { names: List.filled_by(7, at => "C{at}"), ballots, seats: 1 + rng.below(4), tie_rule }
+  Election { names: numbered_names(7), ballots, seats: 1 + rng.below(4), tie_rule }
+}
+
+// Returns sixty ballots, in blocs of `copies`. Each has up to five choices, which `pick` draws.
+fn sixty_ballots(
+  edit rng: random.Rng,
+  copies: Positive,
+  pick: fn(edit random.Rng) -> Candidate,
+) -> List<Ballot> {
+  var ballots = List<Ballot>()
+  for _ in 0..60 / copies {
+    var ranking = Ranking()
+    for _ in 0..=rng.below(5) { ranking.push_unique(pick(edit rng)) }
+    ballots.push(Ballot { ranking, copies })
+  }
+
+  ballots
 }
 
 // Returns an election of sixty ballots for five seats, where one surplus follows another.
 pub fn surplus_election(seed: u64, tie_rule: TieRule) -> Election {
-  var rng = random.new(seed), ballots = List<Ballot>()
-  for _ in 0..60 {
-    var ranking: Ranking = []
-    for _ in 0..=rng.below(5) { ranking.push_unique(min(rng.below(8), rng.below(8))) }
-    ballots.push(Ballot { ranking, copies: 1 })
-  }
+  var rng = random.new(seed)
+  ballots = sixty_ballots(edit rng, 1, (edit dice) => min(dice.below(8), dice.below(8)))
+  Election { names: numbered_names(8), ballots, seats: 5, tie_rule }
+}
 
-  Election { names: List.filled_by(8, at => "C{at}"), ballots, seats: 5, tie_rule }
+// Returns an election of sixty ballots that come in threes and crowd toward the first candidates,
+// so that lots often matter.
+pub fn bloc_election(seed: u64, tie_rule: TieRule) -> Election {
+  var rng = random.new(seed)
+  ballots = sixty_ballots(edit rng, 3, (edit dice) => dice.below(1 + dice.below(8)))
+  Election { names: numbered_names(8), ballots, seats: 1 + rng.below(6), tie_rule }
 }
 
 // Elections that a generated one seldom resembles.
@@ -120,4 +140,9 @@ pub fn hard_cases(tie_rule: TieRule) -> List<Election> {
   ]
 
   elections.map(election => Election { ..election, tie_rule })
+}
+
+// Elections whose votes need rounding, or whose lots need advice.
+pub fn awkward_elections(tie_rule: TieRule) -> List<Election> {
+  hard_cases(tie_rule) + List.filled_by(12, seed => surplus_election(u64(seed), tie_rule))
 }
