@@ -1,6 +1,7 @@
 import random
 import ./election { Ballot, Positive, TieRule }
 import ./odds { seat_chance }
+import ./testing/routes { route }
 import ./testing/samples { Sketch, bloc_election, close_election, election_of, pairings }
 import ./testing/slow_count { History, parts }
 
@@ -164,33 +165,14 @@ test "a tie is decisive if it changes who sits with whom, though nobody's chance
   expect draws.verdict(id) == :decisive
 }
 
-// Returns the ties that a history passes through, each with the lots that were lost before it.
-fn Draws.route(self, history: History) -> List<(TieId, List<Candidate>)> {
-  var stop = copy @first, route = List<(TieId, List<Candidate>)>()
-  var at = 0
-  while history.losers.get(at) is some(loser) {
-    :tie(id) = stop else panic("the model has a tie here")
-    route.push((id, history.losers[..at]))
-    branch = @ties[id].branches.first_where(each => each.loser == loser) else panic("not tied")
-    stop = branch.next
-
-    // The model draws among the doomed one by one, until one is left.
-    doomed = @ties[id].count.doomed()
-    at += if doomed.is_empty() { 1 } else { doomed.size - 1 }
-  }
-
-  expect stop == :board(history.board)
-  route
-}
-
 test "a tie is harmless exactly when all histories through it end alike" (sketch: Sketch) {
   set_time_limit(120s)
   election = sketch.election(each(TieRule.all))
   draws = follow(election)
   histories = slow_count.histories(election)
   for history in histories {
-    for (id, before) in draws.route(history) {
-      others = histories.filter(other => other.losers.first_items(before.size) == before)
+    for (id, lot) in route(draws, history) {
+      others = slow_count.after(histories, lot.round.losers)
       expect (draws.verdict(id) == :harmless) == others.all(other => other.board == history.board)
     }
   }
@@ -201,7 +183,7 @@ test "a tie's chance is that of the histories through it" (sketch: Sketch) {
   draws = follow(election)
   var shares = List.filled(draws.ties.size, 0)
   for history in slow_count.histories(election) {
-    for (id, _) in draws.route(history) { shares[id] += parts / history.one_in }
+    for (id, _) in route(draws, history) { shares[id] += parts / history.one_in }
   }
 
   expect draws.tie_chances() == shares.map(share => Fraction.whole(u64(share)).divided_by(parts))
@@ -211,10 +193,10 @@ test "nobody is in a lot with a candidate from whom an earlier round separates t
   election = close_election(seed, each(:backward, :forward))
   draws = follow(election)
   for history in slow_count.histories(election) {
-    for (id, before) in draws.route(history) {
-      lot = draws.ties[id].branches.map(branch => branch.loser)
-      for round in history.rounds.filter(round => round.losers.size <= before.size) {
-        expect Set.of(lot.map(candidate => "{round.votes[candidate]}")).size == 1
+    for (id, lot) in route(draws, history) {
+      tied = draws.ties[id].branches.map(branch => branch.loser)
+      for round in history.rounds.filter(round => round.losers.size <= lot.round.losers.size) {
+        expect Set.of(tied.map(candidate => "{round.votes[candidate]}")).size == 1
       }
     }
   }

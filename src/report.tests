@@ -1,4 +1,5 @@
 import ./election { TieRule }
+import ./testing/routes { route }
 import ./testing/samples {
   Sketch, close_election, election_of, forked_election, hard_cases, lookalikes, paired_election,
 }
@@ -155,29 +156,20 @@ fn ModelReport.new(election: Election) -> ModelReport {
   var tie_parts = Map<Int, Int>(), arrivals = Set<(Int, Candidate, Int)>()
   var situations = Map<Int, slow_count.Situation>()
   for history in histories {
-    var stop = copy real.draws.first
     var last_lot: (Int, Candidate)? = none
-    rounds = history.shown_rounds()
-    for at, round in rounds {
-      if round.event is not :draw(_, _) | :clear(_) { continue }
-
-      :tie(id) = stop else panic("the slow count has a tie here")
+    for (id, lot) in route(real.draws, history) {
       number = real.tie_entries[id].number
-      if not tie_numbers.has(round.losers) {
-        situation = slow_count.situation(rounds[..=at], election.tie_rule)
+      if not tie_numbers.has(lot.round.losers) {
+        situation = history.situation(lot, election.tie_rule)
         expect situations.all((other, known) => (other == number) == (known == situation))
         situations[number] = situation
       }
 
-      tie_numbers[round.losers] = number
+      tie_numbers[lot.round.losers] = number
       tie_parts.get_or_insert(number, 0) += slow_count.parts / history.one_in
-      tie_rounds[round.losers] = round
-      loser = history.losers[round.losers.size]
+      tie_rounds[lot.round.losers] = lot.round
       if last_lot is some((earlier, lost)) { arrivals.add((earlier, lost, number)) }
-      last_lot = (number, loser)
-      branch = real.draws.ties[id].branches.first_where(each => each.loser == loser)
-        else panic("the loser isn't in the tie")
-      stop = branch.next
+      last_lot = (number, lot.loser)
     }
   }
 

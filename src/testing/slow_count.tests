@@ -55,6 +55,21 @@ fn as_shown(rounds: [Round]) -> List<Round> {
   shown
 }
 
+// A tie that members are told of. The lots among candidates with no votes count as one, with the
+// first of their losers.
+pub data Lot { round_number: Int, round: Round, loser: Candidate }
+
+pub fn History.lots(self) -> List<Lot> {
+  var lots = List<Lot>()
+  for at, round in @shown_rounds() {
+    if round.event is :draw(_, _) | :clear(_) {
+      lots.push(Lot { round_number: at + 1, round, loser: @losers[round.losers.size] })
+    }
+  }
+
+  lots
+}
+
 // Two ways of reaching a lot are one tie if they agree on all of this.
 pub data Situation {
   running: List<Candidate>,
@@ -63,9 +78,9 @@ pub data Situation {
   behind: List<(Candidate, Candidate)>,  // each pair in which the rounds put the first lower
 }
 
-// Describes the last of these rounds.
-pub fn situation(rounds: [Round], tie_rule: TieRule) -> Situation {
-  now = rounds[rounds.size - 1]
+pub fn History.situation(self, lot: Lot, tie_rule: TieRule) -> Situation {
+  shown = @shown_rounds()
+  (rounds, now) = (shown[..lot.round_number], lot.round)
   var totals = Map<Ranking, Value>(), behind = List<(Candidate, Candidate)>()
   for ballot in now.ballots.filter(ballot => not ballot.value.is_zero()) {
     edit total =
