@@ -21,7 +21,7 @@ fn as_odds(shares: Map<Board, Int>) -> Odds {
   odds
 }
 
-fn model_odds(histories: [History]) -> Odds {
+fn slow_odds(histories: [History]) -> Odds {
   var shares = Map<Board, Int>()
   for history in histories {
     shares.get_or_insert(history.board, 0) += parts / history.one_in
@@ -66,7 +66,7 @@ test "elections of sixty ballots agree with the slow count" {
   for seed in 0..250 {
     election = bloc_election(u64(seed), tie_rule)
     odds = odds_of(election)
-    expect odds == model_odds(slow_count.histories(election))
+    expect odds == slow_odds(slow_count.histories(election))
     if odds.size > 1 { open += 1 }
   }
 
@@ -76,7 +76,7 @@ test "elections of sixty ballots agree with the slow count" {
 test "the odds are those of following every draw one by one" (sketch: Sketch) {
   set_time_limit(120s)
   election = sketch.election(each(TieRule.all))
-  expect odds_of(election) == model_odds(slow_count.histories(election))
+  expect odds_of(election) == slow_odds(slow_count.histories(election))
 }
 
 test "looking back agrees with the slow count, and gives no board that lots alone couldn't" {
@@ -86,7 +86,7 @@ test "looking back agrees with the slow count, and gives no board that lots alon
     by_rounds = [TieRule.backward, TieRule.forward].map(tie_rule => {
       election = close_election(u64(seed), tie_rule)
       odds = odds_of(election)
-      expect odds == model_odds(slow_count.histories(election))
+      expect odds == slow_odds(slow_count.histories(election))
       expect odds.all((board, _) => by_lot.has(board))
       odds
     })

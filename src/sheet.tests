@@ -2,8 +2,7 @@ import ./election { TieRule }
 import ./testing/samples {
   Sketch, awkward_elections, close_election, election_of, hard_cases, surplus_election,
 }
-import ./testing/slow_count { History, Round }
-import ./testing/value { Value, whole }
+import ./testing/slow_sheet { slow_sheets }
 
 const fractional = "A, B, C; 4: A > B; 2: A > C; A; 2: B; 3: C"
 const tied = "A, B, C, D, E; A > C; B > C; 2: C"
@@ -12,6 +11,12 @@ const tied = "A, B, C, D, E; A > C; B > C; 2: C"
 fn printed(election: Election, losers: [Text], places: Places? = none) -> Text {
   sheet = write(election, losers, places)
   if sheet.advice() is some(advice) { "{sheet.text}\n{advice}\n" } else { sheet.text }
+}
+
+fn check_sheets(election: Election, places: Places? = none) {
+  for lost, sheet in slow_sheets(election, places) {
+    expect printed(election, lost, places) == sheet
+  }
 }
 
 test "each round shows where the votes are" {
@@ -58,135 +63,19 @@ test "a loser has to be in the tie" {
   expect printed(election_of(1, tied), ["B", "A"]) fails :no_lot_left("A")
 }
 
-fn model_figure(votes: Value, places: Places?) -> Text {
-  if places is some(digits) { votes.rounded(digits).decimal(digits) } else { "{votes}" }
+test "candidates with no votes take up one of the rounds that are looked at" {
+  election = election_of(1, "A, B, C, X, Y, Z; 3: A; 2: B; C > B", :backward)
+  expect printed(election, []).contains("  Tied for last: A, B.\n  Fewest in round 2: B.\n")
 }
 
-// Rounds held, transferred and exhausted votes to the nearest, and then mends a sum that's wrong.
-fn model_rounding(exact: [Value], cast: Int, places: Places) -> List<Value> {
-  var parts = exact.map(part => part.rounded(places))
-  total = parts[0].plus(parts[1]).plus(parts[2])
-  giving_way = if parts[0].equals(exact[0]) { 2 } else { 0 }
-  if not total.equals(whole(cast)) {
-    step = value.ratio(if total.is_below(whole(cast)) { 1 } else { -1 }, 10.pow(places))
-    parts[giving_way] = parts[giving_way].plus(step)
-  }
-
-  parts
+test "each lot takes the next name" {
+  expect printed(election_of(1, "A, B, C; A; B; C"), ["A", "B"]).ends_with("The board: C\n")
 }
 
-fn model_table(election: Election, round: Round, places: Places?) -> Text {
-  var rows = List<List<Text>>()
-  for candidate, name in election.names {
-    if round.winners.has(candidate) {
-      rows.push([name, model_figure(whole(round.quota), places), "elected"])
-    }
-
-    if round.votes.get(candidate) is some(votes) { rows.push([name, model_figure(votes, places)]) }
-  }
-
-  report.indented_table(rows, if places is none { [] } else { [:left, :right] })
-}
-
-// Where the votes are once the round has elected or eliminated these candidates.
-fn model_balance(
-  election: Election,
-  round: Round,
-  won: [Candidate],
-  lost: [Candidate],
-  places: Places?,
-) -> Text {
-  var held = whole((round.winners.size + won.size) * round.quota)
-  var moving = whole(-won.size * round.quota)
-  for candidate, votes in round.votes {
-    edit total = if won.has(candidate) or lost.has(candidate) { moving } else { held }
-    total = total.plus(votes)
-  }
-
-  cast = election.ballots_cast()
-  exact: List<Value> = [held, moving, round.exhausted]
-  parts = if places is some(digits) { model_rounding(exact, cast, digits) } else { exact }
-  shown = parts.map(part => model_figure(part, places))
-  var text = "  {shown[0]} held + {shown[1]} transferred + {shown[2]} exhausted = {cast}\n"
-  for at, name in ["Held", "Transferred", "Exhausted"] {
-    if shown[at] == model_figure(exact[at], places) { continue }
-
-    direction = if exact[at].is_below(parts[at]) { "up" } else { "down" }
-    text += "  {name} is rounded {direction} so that the figures add up.\n"
-  }
-
-  text
-}
-
-fn model_tie(election: Election, round: Round) -> Text {
-  var text = "  Tied for last: {election.names_of(round.last)}.\n"
-  for look in round.looks {
-    text += "  Fewest in round {look.round_number}: {election.names_of(look.fewest)}.\n"
-  }
-
-  text
-}
-
-fn model_decision(election: Election, round: Round, places: Places?) -> Text {
-  names = election.names
-  match round.event {
-    :elect(won) => won.map(winner => "  {names[winner]} has a quota, and is elected.\n").join("")
-      + model_balance(election, round, won, [], places)
-    :eliminate(loser) if round.last.size > 1 =>
-      "{model_tie(election, round)}  {names[loser]} is out.\n"
-        + model_balance(election, round, [], [loser], places)
-    :eliminate(loser) => "  {names[loser]} is last, and is out.\n"
-      + model_balance(election, round, [], [loser], places)
-    :draw(_, loser) => "  {names[loser]} loses the lot, and is out.\n"
-      + model_balance(election, round, [], [loser], places)
-    :clear(last) => "  {election.names_of(last)} have no votes, and all go out in any order.\n"
-      + model_balance(election, round, [], last, places)
-    :finish => model_balance(election, round, [], [], places)
-  }
-}
-
-table model_advice(verdict: draws.Verdict) -> Str {
-  :decisive => "It changes the odds, so members should witness it."
-  :neutral  => "It changes no odds, though a later draw still decides the board."
-  :harmless => "It's harmless: the board is the same however it falls."
-}
-
-// Returns what the slow count would print, for each list of names that `--lost` can be given.
-fn model_sheets(election: Election, places: Places?) -> Map<List<Text>, Text> {
-  histories = slow_count.histories(election)
-  var sheets = Map<List<Text>, Text>()
-  for history in histories {
-    var text = report.heading(election), lost = List<Text>()
-    for at, round in history.shown_rounds() {
-      if at > 0 and round.event == :finish { break }
-
-      text += "\nRound {at + 1}\n{model_table(election, round, places)}"
-      if round.event is :draw(_, loser) {
-        text += model_tie(election, round)
-        if not sheets.has(lost) {
-          advice = model_advice(slow_count.verdict(histories, round.losers))
-          sheets[lost] =
-            "{text}{model_balance(election, round, [], [], places)}\nA lot is needed. {advice}\n"
-        }
-
-        lost.push(election.names[loser])
-      }
-
-      text += model_decision(election, round, places)
-    }
-
-    // Whatever order those with no votes went out in, it has to be the same sheet.
-    text += "\nThe board: {election.names_of(history.board)}\n"
-    expect sheets.get_or_insert(lost, text) == text
-  }
-
-  sheets
-}
-
-fn check_sheets(election: Election, places: Places? = none) {
-  for lost, sheet in model_sheets(election, places) {
-    expect printed(election, lost, places) == sheet
-  }
+test "candidates with no votes draw lots if one of them is needed" {
+  election = election_of(2, "A, B, C, D; 5: A")
+  expect printed(election, []).contains("  Tied for last: B, C, D.\n")
+  expect printed(election, ["D", "B"]).ends_with("The board: A, C\n")
 }
 
 test "every sheet is the slow count's" (sketch: Sketch) {
@@ -263,24 +152,9 @@ fn decisions(sheet: Str) -> List<Text> {
 test "decimals change no decision, lot or advice" {
   set_time_limit(120s)
   for election in awkward_elections(each(TieRule.all)) {
-    for lost, _ in model_sheets(election, none) {
+    for lost, _ in slow_sheets(election, none) {
       exact = decisions(printed(election, lost))
       for places in 1..=6 { expect decisions(printed(election, lost, places)) == exact }
     }
   }
-}
-
-test "candidates with no votes take up one of the rounds that are looked at" {
-  election = election_of(1, "A, B, C, X, Y, Z; 3: A; 2: B; C > B", :backward)
-  expect printed(election, []).contains("  Tied for last: A, B.\n  Fewest in round 2: B.\n")
-}
-
-test "each lot takes the next name" {
-  expect printed(election_of(1, "A, B, C; A; B; C"), ["A", "B"]).ends_with("The board: C\n")
-}
-
-test "candidates with no votes draw lots if one of them is needed" {
-  election = election_of(2, "A, B, C, D; 5: A")
-  expect printed(election, []).contains("  Tied for last: B, C, D.\n")
-  expect printed(election, ["D", "B"]).ends_with("The board: A, C\n")
 }
