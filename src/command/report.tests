@@ -63,3 +63,52 @@ test "a draw to witness whose table has no chances says why it matters" with sce
 
     """)
 }
+
+test "a neutral tie leads on to the next, even among candidates with no votes" with scenarios {
+  ballots = "Ada, Bo, Cy, Di, Ed, Flo, Gus; 4: Ada > Di; 4: Ada > Ed; Ada; Bo; Cy; 3: Di; 3: Ed"
+  check_output("--seats 2", ballots, """
+    17 ballots, 7 candidates, 2 seats. The quota is 6.
+
+    Chance of a seat
+      Ada    1   100%
+      Di   1/2  50.0%
+      Ed   1/2  50.0%
+      Bo     0     0%
+      Cy     0     0%
+      Flo    0     0%
+      Gus    0     0%
+
+    Possible boards
+      Board 1  1/2  50.0%  Ada, Di
+      Board 2  1/2  50.0%  Ada, Ed
+
+    Draws to witness: 1
+    Each changes the odds. Its table gives the chances of a seat after the lot.
+
+    Tie 1: Di, Ed, with 4 1/3 votes each
+      Chance that it comes up: 1 (100%)
+      Already elected: Ada
+      Already out: Bo, Cy, Flo, Gus
+      If out  Then     Di  Ed
+      Di      board 2  0   1
+      Ed      board 1  1   0
+
+    Neutral ties: 2
+    These change no odds, though a later draw still decides the board.
+
+    Tie 2: Flo, Gus, with 0 votes each
+      Chance that it comes up: 1 (100%)
+      Already elected: Ada
+      All of them go out, in any order.
+      Then: tie 3
+
+    Tie 3: Bo, Cy, with 1 vote each
+      Chance that it comes up: 1 (100%)
+      Already elected: Ada
+      Already out: Flo, Gus
+      Then: tie 1
+
+    Harmless ties: none
+
+    """)
+}

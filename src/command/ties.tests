@@ -281,3 +281,34 @@ test "--lost can't name someone whom the earlier rounds spared" with scenarios {
       == CommandResult { exit_code: 2, stderr: "tiefall: \"Cy\" isn't in the tie between Bo, Di\n" }
   })
 }
+
+test "--rounds stops at a harmless lot after the candidates with no votes are out" with scenarios {
+  ballots = "Ada, Bo, Cy, Di, Ed, Flo, Gus; 7: Ada; 3: Bo; 2: Cy > Bo; Di > Cy; Ed > Ada"
+  check_output("--seats 1 --ties backward --rounds", ballots, """
+    14 ballots, 7 candidates, 1 seat. The quota is 8.
+    Ties are broken backward, then by lot.
+
+    Round 1
+      Ada  7
+      Bo   3
+      Cy   2
+      Di   1
+      Ed   1
+      Flo  0
+      Gus  0
+      Flo, Gus have no votes, and all go out in any order.
+      14 held + 0 transferred + 0 exhausted = 14
+
+    Round 2
+      Ada  7
+      Bo   3
+      Cy   2
+      Di   1
+      Ed   1
+      Tied for last: Di, Ed.
+      14 held + 0 transferred + 0 exhausted = 14
+
+    A lot is needed. It's harmless: the board is the same however it falls.
+
+    """)
+}
