@@ -204,6 +204,18 @@ test "two names are refused if a ballot couldn't tell them apart" {
   expect refusal("candidates: {one}, {other}") == "line 1: \"{other}\" is named twice"
 }
 
+test "a name with two faults is refused as a repeat only if it looks like the earlier name" {
+  expect refusal("candidates: Ann, An\u{200e}n") == "line 1: \"An\u{200e}n\" is named twice"
+
+  // U+226F is > with a stroke through it, so only the second way of typing it has a separator.
+  (one, other) = ("\u{226f}", ">\u{338}")
+  expect refusal("candidates: {one}, {other}") == "line 1: \"{other}\" is named twice"
+
+  (unlike, its_twin) = ("\u{3b1}\u{345}\u{200b}\u{301}", "\u{3b1}\u{3b9}\u{200b}\u{301}")
+  expect refusal("candidates: {one}{unlike}, {other}{its_twin}")
+    .ends_with("can't begin with #, or have >, : or a control character")
+}
+
 const remarks: List<Text> = ["", " ", "1", "Di", ",", ":", ">", "#", "\t", "\u{200b}", "\u{200e}"]
 
 test "no comment is read as names, however it's set off from them" (remark: List<u8>, after: u8) {
