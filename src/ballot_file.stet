@@ -5,7 +5,7 @@
 //     Ada > Cy
 //     12: Bo > Ada > Cy
 import unicode
-import ./election { Ballot, Candidate, Election, Positive, Ranking }
+import ./election { Ballot, Candidate, Election, Positive, Ranking, find_candidate }
 
 pub type Mistake =
   | not_utf8
@@ -48,12 +48,6 @@ pub fn Problem.message(self) -> Text {
     :too_few_candidates(candidates, seats) =>
       "{candidates.with_noun("candidate")} can't fill {seats.with_noun("seat")}"
   }
-}
-
-// Finds a candidate by name, whatever its case.
-pub fn find_candidate(names: [Text], name: Str) -> Candidate? {
-  key = unicode.name_key(name)
-  names.find_where(known => unicode.name_key(known) == key)
 }
 
 // Drops a name's invisible characters, and leaves one space in each gap and none at the ends.

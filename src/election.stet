@@ -1,4 +1,5 @@
 // What an election consists of, however it was entered.
+import unicode
 
 // A position in the list of candidates.
 pub type Candidate = Size
@@ -50,4 +51,10 @@ pub proof fn sorting_forgets_order(a: Election, b: Election) {
 
 pub fn Election.names_of(self, candidates: [Candidate]) -> Text {
   candidates.map(candidate => @names[candidate]).join(", ")
+}
+
+// Finds a candidate by the name on a ballot or after `--lost`, whatever its case.
+pub fn find_candidate(names: [Text], name: Str) -> Candidate? {
+  key = unicode.name_key(name)
+  names.find_where(known => unicode.name_key(known) == key)
 }

@@ -1,9 +1,9 @@
 // Writes up the draws for the members.
-import unicode
 import ./count { Count, Standing }
 import ./draws { Draws, Stop, Tie, TieId, Verdict }
 import ./election { Board, Candidate, Election }
 import ./fraction { Fraction }
+import ./layout { heading, indented_table }
 import ./odds { Odds, seat_chance }
 
 type Report {
@@ -89,20 +89,6 @@ fn approaches_to_lookalikes(
   }
 
   approaches
-}
-
-pub fn heading(election: Election) -> Text {
-  ballots = election.ballots_cast().with_noun("ballot")
-  candidates = election.names.size.with_noun("candidate")
-  seats = election.seats.with_noun("seat")
-  totals = "{ballots}, {candidates}, {seats}. The quota is {Count.start(election).quota()}.\n"
-  if election.tie_rule == :lot { return totals }
-  "{totals}Ties are broken {election.tie_rule.name}, then by lot.\n"
-}
-
-// Lines up columns, below a heading.
-pub fn indented_table(rows: [List<Text>], alignments: [unicode.Align]) -> Text {
-  unicode.format_table(rows, alignments).lines().map(line => "  {line}\n").join("")
 }
 
 fn Report.chances(self) -> Text {

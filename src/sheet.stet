@@ -1,12 +1,11 @@
 // Writes out one count round by round, given who has lost the lots so far.
 import big { Nat }
-import ./ballot_file
 import ./count { Count, Tally, last_placed }
 import ./decimals { Adjustment, Places }
 import ./draws
-import ./election { Candidate, Election }
+import ./election { Candidate, Election, find_candidate }
 import ./fraction { Fraction }
-import ./report
+import ./layout { heading, indented_table }
 
 // A name was given as the loser of a lot that it couldn't have lost.
 pub type WrongLoser = not_tied(name: Text, tied: Text) | no_lot_left(name: Text)
@@ -37,7 +36,7 @@ fn standings(election: Election, count: Count, places: Places?) -> Text {
     }
   }
 
-  report.indented_table(rows, [:left, if places is none { :left } else { :right }])
+  indented_table(rows, [:left, if places is none { :left } else { :right }])
 }
 
 fn balance_line<T: Shown>(held: T, transferred: T, exhausted: T, cast: Int) -> Text {
@@ -88,9 +87,7 @@ fn tie_for_last(election: Election, rounds: [Tally], last: [Candidate]) -> Text 
 }
 
 fn find_loser(election: Election, tied: [Candidate], name: Str) -> Candidate {
-  if ballot_file.find_candidate(election.names, name) is some(loser) and tied.has(loser) {
-    return loser
-  }
+  if find_candidate(election.names, name) is some(loser) and tied.has(loser) { return loser }
 
   fail WrongLoser.not_tied(name, election.names_of(tied))
 }
@@ -121,7 +118,7 @@ pub fn write(election: Election, losers: [Text], places: Places? = none) -> Shee
 
   var count = Count.start(election), lots_drawn = 0
   var rounds: List<Tally> = [count.tally()]
-  var text = "{report.heading(election)}\nRound 1\n{standings(election, count, places)}"
+  var text = "{heading(election)}\nRound 1\n{standings(election, count, places)}"
   loop {
     decreases count.position().moves_left()
 

@@ -1,7 +1,7 @@
 // What the report should say, by the slow count.
 import ../draws { Verdict }
 import ../election { Board, Candidate, Election }
-import ../report { heading, indented_table }
+import ../layout { heading, indented_table }
 import ./slow_count { History, Round }
 import ./value { Value }
 

@@ -2,7 +2,7 @@
 import ../decimals { Places }
 import ../draws { Verdict }
 import ../election { Candidate, Election }
-import ../report { heading, indented_table }
+import ../layout { heading, indented_table }
 import ./slow_count { Round }
 import ./value { Value, whole }
 
