@@ -60,20 +60,57 @@ fn appearance(name: Str) -> Text {
   unicode.words(visible).join(" ")
 }
 
-// Every name can be seen, and no two look the same but for their case.
+// Names that look the same have the same key.
+fn look_key(name: Str) -> Text { unicode.name_key(appearance(name)) }
+
+// They differ only in case, in invisible characters, or in the spaces in a gap.
+spec fn look_the_same(one: Str, other: Str) -> Bool {
+  unicode.name_key(appearance(one)) == unicode.name_key(appearance(other))
+}
+
+// Every name can be seen, and no two look the same.
 spec fn can_be_told_apart(names: [Text]) -> Bool {
   every at, name in names {
-    not appearance(name).is_empty() and every earlier in names[..at] {
-      unicode.name_key(appearance(earlier)) != unicode.name_key(appearance(name))
-    }
+    not appearance(name).is_empty()
+      and every earlier in names[..at] { not look_the_same(earlier, name) }
   }
 }
 
 // Such a name is probably a remark. One that began with # would also turn ballots into comments.
 fn has_comment(name: Str) -> Bool { appearance(name).words().any(word => word.starts_with("#")) }
 
-fn is_usable(name: Str) -> Bool {
-  name.chars.all(c => c is not '>' | ':' and not c.is_unsafe_to_print())
+// A ballot is split at these characters, so it couldn't give a name that had one.
+fn fits_on_a_ballot(name: Str) -> Bool { not name.has('>') and not name.has(':') }
+
+// This asks more of a name than `is_control` does of a line. A tab or a direction mark can't hide a
+// ballot, but it would garble the output where the name is printed.
+fn is_safe_to_print(name: Str) -> Bool { name.chars.all(c => not c.is_unsafe_to_print()) }
+
+// The candidates who have been declared so far.
+type CandidateList { names: List<Text> = [], look_keys: Set<Text> = Set() }
+  claim can_be_told_apart(@names)
+  claim every name in @names { @look_keys.has(look_key(name)) }
+
+// A name is a repeat if a reader would take it for an earlier one, or if a ballot for it would be
+// counted for an earlier one. Neither check covers the other:
+//
+// - "Ann Lee" looks the same with one space as with two, but a ballot tells those apart.
+// - The letter ι and the accent U+0345 differ only in case. So α, either of those, a zero-width
+//   space and an acute accent make one name on a ballot. But they look different, since with that
+//   space dropped the acute is on the ι in one, and on the α in the other.
+fn CandidateList.has_already(self, name: Str) -> Bool {
+  @look_keys.has(look_key(name))
+    or (fits_on_a_ballot(name) and find_candidate(@names, name) is not none)
+}
+
+fn CandidateList.add(edit self, name: Str) {
+  if appearance(name).is_empty() { fail Mistake.blank_name }
+  if @has_already(name) { fail Mistake.repeated_name(name) }
+  if has_comment(name) { fail Mistake.comment_in_name(name) }
+  if not fits_on_a_ballot(name) or not is_safe_to_print(name) { fail Mistake.bad_name(name) }
+
+  @names.push(name)
+  @look_keys.add(look_key(name))
 }
 
 fn parse_candidates(line: Str) -> List<Text> {
@@ -82,23 +119,9 @@ fn parse_candidates(line: Str) -> List<Text> {
   (label, some(list)) = line.cut(':') else fail Mistake.no_candidates
   if unicode.name_key(label) != "candidates" { fail Mistake.no_candidates }
 
-  var names = List<Text>(), keys = Set<Text>()
-  for part in list.split(',') {
-    invariant every known in names { keys.has(unicode.name_key(appearance(known))) }
-
-    name = unicode.trim(part)
-    seen = appearance(name)
-    if seen.is_empty() { fail Mistake.blank_name }
-    if not keys.add(unicode.name_key(seen)) { fail Mistake.repeated_name(name) }
-    if has_comment(name) { fail Mistake.comment_in_name(name) }
-    if not is_usable(name) { fail Mistake.bad_name(name) }
-
-    // Dropping a character can reorder accents, so even these names may be the same on a ballot.
-    if find_candidate(names, name) is not none { fail Mistake.repeated_name(name) }
-    names.push(name)
-  }
-
-  names
+  var candidates = CandidateList {}
+  for part in list.split(',') { candidates.add(unicode.trim(part)) }
+  candidates.names
 }
 
 fn parse_ranking(names: [Text], text: Str) -> Ranking {
