@@ -244,7 +244,7 @@ spec fn Count.is_full_board(self, board: [Candidate]) -> Bool {
     })
 }
 
-// Returns the board, once the seats are full or there's nobody left to spare.
+// Returns the board, once the seats are full or those who remain are just enough to fill them.
 fn Count.board(self) -> Board? {
   claim if result is some(board) { @is_full_board(board) and board == @position().board() }
   claim (result is not none) == @position().is_over()
@@ -296,6 +296,9 @@ pub fn last_placed(hopefuls: [Candidate], held: [Nat]) -> List<Candidate> {
   last
 }
 
+// The next three say who may win or go out, from the piles themselves. `Step.follows` only holds a
+// step to `Position.next_move`, so it would stay true if the rules and the code shared a slip, such
+// as putting someone out while another has a quota, or missing one of those who are last.
 spec fn Count.has_quota(self, candidate: Candidate) -> Bool {
   @standings.get(candidate) == :hopeful
     and worth_with(@piles, candidate) >= droop_quota(@cast, @seats) * @scale.value()
@@ -315,19 +318,23 @@ spec fn Count.may_go_out(self, losers: [Candidate]) -> Bool {
   }
 }
 
+// This is the step that the rules call for.
 pub spec fn Step.follows(self, position: Position) -> Bool {
   match position.next_move() {
     :finish => self is :finish(board) and board == position.board()
     :elect(first) => self is :elect(winner) and winner == first
     :transfer => self is :transfer
-    :eliminate_one_of(last) if last.size == 1 => self is :eliminate(loser) and loser == last[0]
-    :eliminate_one_of(last) => self is :draw(tied) and tied == last
+    :eliminate_one_of(at_risk) if at_risk.size == 1 =>
+      self is :eliminate(loser) and loser == at_risk[0]
+    :eliminate_one_of(at_risk) => self is :draw(tied) and tied == at_risk
   }
 }
 
 pub fn Count.next_step(self) -> Step {
   claim result.follows(@position())
   claim if result is :draw(tied) { tied.size >= 2 }
+
+  // By the piles, a winner has a quota, and a loser is last while nobody has one.
   claim match result {
     :elect(winner) => @has_quota(winner)
     :transfer => @is_transfer_due

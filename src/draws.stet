@@ -178,7 +178,7 @@ fn Explorer.visit(edit self, count: Frozen<Count>) -> Stop {
 
   tied = match count.next_step() {
     :finish(board) => return :board(board)
-    :draw(last) => last
+    :draw(in_lot) => in_lot
     :elect(_) | :transfer | :eliminate(_) => panic("a count only stops at a draw or at its end")
   }
 

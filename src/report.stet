@@ -44,11 +44,11 @@ fn number_boards(odds: Odds) -> Map<Board, Int> {
 // The draws to witness get the lowest numbers. Within each kind, ties are in the count's order.
 fn number_ties(followed: Draws) -> Map<TieId, TieEntry> {
   verdicts = List.filled_by(followed.ties.size, id => followed.verdict(id))
-  rounds = followed.ties.map(tie => tie.count.candidates(:eliminated).size)
+  number_out = followed.ties.map(tie => tie.count.candidates(:eliminated).size)
   chances = followed.tie_chances()
 
   var ids = List.filled_by(followed.ties.size, id => TieId(id)), entries = Map<TieId, TieEntry>()
-  ids.sort_by(id => (Int(verdicts[id]), rounds[id]))
+  ids.sort_by(id => (Int(verdicts[id]), number_out[id]))
   for index, id in ids {
     entries[id] = TieEntry { number: index + 1, verdict: verdicts[id], chance: chances[id] }
   }

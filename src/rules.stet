@@ -97,7 +97,7 @@ pub spec fn Position.number(self, standing: Standing) -> Int {
 
 pub spec fn Position.candidates(self) -> [Int] { range_list(0, @standings.size) }
 
-// The seats are full, or there's nobody left to spare.
+// The seats are full, or those who remain are just enough to fill them.
 pub spec fn Position.is_over(self) -> Bool {
   @number(:elected) >= @seats or @number(:elected) + @number(:hopeful) <= @seats
 }
@@ -132,6 +132,7 @@ pub spec fn Position.at_risk(self) -> [Int] {
   narrowed(@last_placed(), @rounds)
 }
 
+// `eliminate_one_of` has those who are at risk. It takes a lot unless there's only one.
 pub spec type Move = finish | elect(Int) | transfer | eliminate_one_of(List<Int>)
 
 pub spec fn Position.next_move(self) -> Move {
@@ -141,12 +142,12 @@ pub spec fn Position.next_move(self) -> Move {
 }
 
 pub spec fn Position.may_lose(self, candidate: Int) -> Bool {
-  @next_move() is :eliminate_one_of(last) and last.has(candidate)
+  @next_move() is :eliminate_one_of(at_risk) and at_risk.has(candidate)
 }
 
 // The count is over, or needs a lot.
 pub spec fn Position.is_at_stop(self) -> Bool {
-  @is_over() or (@next_move() is :eliminate_one_of(last) and last.size != 1)
+  @is_over() or (@next_move() is :eliminate_one_of(at_risk) and at_risk.size != 1)
 }
 
 // Every move lowers this, so every count comes to an end.
@@ -281,7 +282,7 @@ pub spec fn Position.chance(self, event: Event) -> Ratio {
     :finish => event.given(@board())
     :elect(winner) => @elect(winner).chance(event)
     :transfer => @transfer().chance(event)
-    :eliminate_one_of(last) => average(@chances_if_out(last, event))
+    :eliminate_one_of(at_risk) => average(@chances_if_out(at_risk, event))
   }
 }
 
@@ -308,7 +309,8 @@ pub spec fn Position.ends_in(self, losers: [Int], board: [Int]) -> Bool {
     :finish => losers.size == 0 and @board() == board
     :elect(winner) => @elect(winner).ends_in(losers, board)
     :transfer => @transfer().ends_in(losers, board)
-    :eliminate_one_of(last) =>
-      losers.size > 0 and last.has(losers[0]) and @eliminate(losers[0]).ends_in(losers[1..], board)
+    :eliminate_one_of(at_risk) => losers.size > 0
+      and at_risk.has(losers[0])
+      and @eliminate(losers[0]).ends_in(losers[1..], board)
   }
 }

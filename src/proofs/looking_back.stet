@@ -27,8 +27,8 @@ proof fn one_loser_is_enough(position: Position, loser: Int, event: Event) {
 proof fn lots_alone_allow_the_move(position: Position) {
   spec plain = position.by_lot_alone()
   claim plain.board() == position.board()
-  claim if position.next_move() is :eliminate_one_of(tied) {
-    every loser in tied { plain.may_lose(loser) }
+  claim if position.next_move() is :eliminate_one_of(at_risk) {
+    every loser in at_risk { plain.may_lose(loser) }
   } else {
     plain.next_move() == position.next_move()
   }
@@ -53,12 +53,12 @@ pub proof fn lots_alone_could_do_it(position: Position, event: Event) {
       lots_alone_could_do_it(position.transfer(), event)
       prove position.transfer().by_lot_alone() == plain.transfer()
     }
-    :eliminate_one_of(tied) => {
-      chances = position.chances_if_out(tied, event)
+    :eliminate_one_of(at_risk) => {
+      chances = position.chances_if_out(at_risk, event)
       ratio.one_is_positive(chances)
       if chances.find_where(chance => chance.top > 0) is some(at) {
-        lots_alone_could_do_it(position.eliminate(tied[at]), event)
-        one_loser_is_enough(plain, tied[at], event)
+        lots_alone_could_do_it(position.eliminate(at_risk[at]), event)
+        one_loser_is_enough(plain, at_risk[at], event)
       }
     }
   }

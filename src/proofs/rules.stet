@@ -174,15 +174,15 @@ pub proof fn like_chances(a: Position, b: Position, event: Event) {
     like_chances(a.transfer(), b.transfer(), event)
   }
 
-  if a.next_move() is :eliminate_one_of(last) {
-    prove every loser in last {
+  if a.next_move() is :eliminate_one_of(at_risk) {
+    prove every loser in at_risk {
       a.eliminate(loser).chance(event) == b.eliminate(loser).chance(event)
     } by {
       fewer_to_order(a.rounds, b.rounds, a.standings, loser, :eliminated)
       like_chances(a.eliminate(loser), b.eliminate(loser), event)
     }
 
-    prove a.chances_if_out(last, event) == b.chances_if_out(last, event)
+    prove a.chances_if_out(at_risk, event) == b.chances_if_out(at_risk, event)
   }
 }
 
@@ -192,7 +192,7 @@ pub proof fn forced_move_keeps_chances(before: Position, after: Position) {
     :finish => false
     :elect(winner) => after.is_like(before.elect(winner))
     :transfer => after.is_like(before.transfer())
-    :eliminate_one_of(last) => last.size == 1 and after == before.eliminate(last[0])
+    :eliminate_one_of(at_risk) => at_risk.size == 1 and after == before.eliminate(at_risk[0])
   }
 
   claim after.has_chances_of(before)
@@ -202,8 +202,8 @@ pub proof fn forced_move_keeps_chances(before: Position, after: Position) {
 
     // A transfer merges piles too.
     if before.next_move() is :transfer { like_chances(after, before.transfer(), event) }
-    if before.next_move() is :eliminate_one_of(last) {
-      ratio.average_of_equals(before.chances_if_out(last, event), after.chance(event))
+    if before.next_move() is :eliminate_one_of(at_risk) {
+      ratio.average_of_equals(before.chances_if_out(at_risk, event), after.chance(event))
     }
   }
 }
@@ -221,8 +221,8 @@ pub proof fn every_ending_has_a_chance(position: Position, losers: [Int], board:
     every_ending_has_a_chance(position.transfer(), losers, board)
   }
 
-  if position.next_move() is :eliminate_one_of(last) and last.find(losers[0]) is some(at) {
+  if position.next_move() is :eliminate_one_of(at_risk) and at_risk.find(losers[0]) is some(at) {
     every_ending_has_a_chance(position.eliminate(losers[0]), losers[1..], board)
-    ratio.average_is_positive(position.chances_if_out(last, :board(board)), at)
+    ratio.average_is_positive(position.chances_if_out(at_risk, :board(board)), at)
   }
 }
