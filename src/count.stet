@@ -442,25 +442,25 @@ pub fn Count.eliminate(edit self, loser: Candidate) {
 
 // Returns the hopefuls who have no votes, if the seats can be filled without them. They have
 // nothing to pass on, so they'd go out one after another, whatever order the lots chose.
-pub fn Count.doomed(self) -> List<Candidate> {
+pub fn Count.voteless_losers(self) -> List<Candidate> {
   claim @position().number(:elected) + @position().number(:hopeful) - result.size >= @seats
   claim if result.size > 0 and not @is_transfer_due {
-    every each in @position().candidates() { result.has(each) == @position().is_unwanted(each) }
+    every each in @position().candidates() { result.has(each) == @position().is_voteless(each) }
   }
 
   hopefuls = @candidates(:hopeful)
-  without_votes = hopefuls.filter(candidate => not @piles.any(pile => pile.is_with(candidate)))
+  voteless = hopefuls.filter(candidate => not @piles.any(pile => pile.is_with(candidate)))
   prove if not @is_transfer_due {
     every each in hopefuls {
-      @position().is_unwanted(each) == not @piles.any(pile => pile.is_with(each))
+      @position().is_voteless(each) == not @piles.any(pile => pile.is_with(each))
     }
   }
 
-  others = @candidates(:elected).size + hopefuls.size - without_votes.size
-  if others >= @seats { without_votes } else { [] }
+  others = @candidates(:elected).size + hopefuls.size - voteless.size
+  if others >= @seats { voteless } else { [] }
 }
 
-// Settles a tie against `loser`. The doomed all go out at once, since drawing among n of them one
+// Settles a tie against `loser`. The voteless all go out at once, since drawing among n of them one
 // by one would pass through 2^n situations to reach the same one.
 pub fn Count.lose_lot(edit self, loser: Candidate) {
   proved require @position().may_lose(loser)
@@ -470,10 +470,10 @@ pub fn Count.lose_lot(edit self, loser: Candidate) {
   claim @position().has_chances_of((old self).position().eliminate(loser))
 
   spec before = @position()
-  doomed = @doomed()
-  if doomed.is_empty() { @eliminate(loser) }
-  for at, other in doomed {
-    invariant if doomed.size > 0 {
+  voteless = @voteless_losers()
+  if voteless.is_empty() { @eliminate(loser) }
+  for at, other in voteless {
+    invariant if voteless.size > 0 {
       @position().number(:hopeful) == (old self).position().number(:hopeful) - at
     }
 
@@ -483,24 +483,24 @@ pub fn Count.lose_lot(edit self, loser: Candidate) {
       and identical(@piles, old @piles)
       and @scale == old @scale
     invariant @standings.size == before.standings.size and (at == 0 or @is_transfer_due)
-    invariant if doomed.size > 0 {
+    invariant if voteless.size > 0 {
       every each, standing in @standings {
-        standing == if doomed[..at].has(each) { :eliminated } else { before.standings[each] }
+        standing == if voteless[..at].has(each) { :eliminated } else { before.standings[each] }
       }
     }
 
-    invariant doomed.size > 0 or @position() == before.eliminate(loser)
+    invariant voteless.size > 0 or @position() == before.eliminate(loser)
 
     @eliminate(other)
   }
 
-  proof if doomed.size > 0 {
-    prove every each in before.candidates() { doomed.has(each) == before.is_unwanted(each) }
-    prove @standings == before.cleared().standings
-    prove @position() == before.cleared()
-    prove before.can_clear()
-    prove before.is_unwanted(doomed[0])
-    rules.clearing_settles_lot(before, doomed[0], loser)
+  proof if voteless.size > 0 {
+    prove every each in before.candidates() { voteless.has(each) == before.is_voteless(each) }
+    prove @standings == before.without_voteless().standings
+    prove @position() == before.without_voteless()
+    prove before.can_drop_voteless()
+    prove before.is_voteless(voteless[0])
+    rules.dropping_settles_lot(before, voteless[0], loser)
   }
 }
 

@@ -181,7 +181,12 @@ fn Report.stakes(self, tie: Tie) -> Text {
 
 fn Report.sequels(self, tie: Tie) -> Text {
   outcomes = Set.of(tie.branches.map(branch => @outcome(branch.next)))
-  note = if tie.count.doomed().is_empty() { "" } else { "  All of them go out, in any order.\n" }
+  note = if tie.count.voteless_losers().is_empty() {
+    ""
+  } else {
+    "  All of them go out, in any order.\n"
+  }
+
   "{note}  Then: {outcomes.keys().join(" or ")}\n"
 }
 

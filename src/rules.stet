@@ -4,7 +4,7 @@ import ./count { Standing }
 import ./election { Election, Ranking, TieRule }
 import ./ratio { Ratio, average }
 
-part proofs/doomed, proofs/looking_back, proofs/rounds, proofs/rules
+part proofs/looking_back, proofs/rounds, proofs/rules, proofs/voteless
 
 // A ballot, or several identical ones. It's with the first candidate of its ranking.
 pub spec data Paper { ranking: Ranking, value: Int }
@@ -86,8 +86,8 @@ pub spec fn Position.votes(self, candidate: Int) -> Int {
   @papers.sum(paper => if paper.is_with(candidate) { paper.value } else { 0 })
 }
 
-// The rules don't treat such a candidate specially, but the code takes a shortcut with them.
-pub spec fn Position.is_unwanted(self, candidate: Int) -> Bool {
+// A hopeful with no votes. The rules don't treat them specially, but the code takes a shortcut.
+pub spec fn Position.is_voteless(self, candidate: Int) -> Bool {
   @is_hopeful(candidate) and @votes(candidate) == 0
 }
 

@@ -137,7 +137,7 @@ pub fn write(election: Election, losers: [Text], places: Places? = none) -> Shee
 
         count.eliminate(loser)
       }
-      :draw(tied) if not count.doomed().is_empty() => {
+      :draw(tied) if not count.voteless_losers().is_empty() => {
         text += "  {election.names_of(tied)} have no votes, and all go out in any order.\n"
         count.lose_lot(tied[0])
       }

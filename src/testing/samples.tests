@@ -127,7 +127,7 @@ pub fn hard_cases(tie_rule: TieRule) -> List<Election> {
   elections = [
     election_of(1, "A, B, C; A; B; C"),  // one lot after another
     election_of(2, "A, B, C, D; 5: A"),  // Someone with no votes is needed for a seat.
-    election_of(2, "A, B, C, D; A; B"),  // Those with no votes can only just be spared.
+    election_of(2, "A, B, C, D; A; B"),  // Those with votes are just enough.
     election_of(2, "A, B, C; 3: A > B; 3: A > C; A; B; C"),  // a tie on 2 2/7 votes
     election_of(3, "A, B, C, D; 5: A > B > C; 5: B > A > D; C; D"),  // two winners at once
     election_of(1, "A, B, C, D; A; B; 3: C; 3: D"),  // a neutral tie

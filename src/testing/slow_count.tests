@@ -19,7 +19,8 @@ pub type Event =
   | elect(List<Candidate>)
   | eliminate(Candidate)
   | draw(tied: List<Candidate>, loser: Candidate)
-  | clear(tied: List<Candidate>)  // a draw among candidates with no votes, when none is needed
+  // a draw among candidates with no votes, when none is needed
+  | voteless_out(tied: List<Candidate>)
   | finish
 
 // An earlier round narrowed a tie to these candidates.
@@ -49,7 +50,7 @@ fn as_shown(rounds: [Round]) -> List<Round> {
   var shown = List<Round>(), at = 0
   while rounds.get(at) is some(round) {
     shown.push(round)
-    at += if round.event is :clear(tied) { tied.size } else { 1 }
+    at += if round.event is :voteless_out(tied) { tied.size } else { 1 }
   }
 
   shown
@@ -62,7 +63,7 @@ pub data Lot { round_number: Int, round: Round, loser: Candidate }
 pub fn History.lots(self) -> List<Lot> {
   var lots = List<Lot>()
   for at, round in @shown_rounds() {
-    if round.event is :draw(_, _) | :clear(_) {
+    if round.event is :draw(_, _) | :voteless_out(_) {
       lots.push(Lot { round_number: at + 1, round, loser: @losers[round.losers.size] })
     }
   }
@@ -152,12 +153,12 @@ fn Room.round(self, losers: List<Candidate>, event: Event) -> Round {
   }
 }
 
-fn Room.must_all_go(self, last: [Candidate]) -> Bool {
+fn Room.voteless_all_go(self, last: [Candidate]) -> Bool {
   @winners.size + @running.size - last.size >= @seats and @votes(last[0]).is_zero()
 }
 
 fn Room.look_back(self, last: [Candidate], past: [Round]) -> List<Look> {
-  if @tie_rule == :lot or @must_all_go(last) { return [] }
+  if @tie_rule == :lot or @voteless_all_go(last) { return [] }
 
   earlier = as_shown(past)
   var tied = copy last, looks = List<Look>()
@@ -174,7 +175,7 @@ fn Room.look_back(self, last: [Candidate], past: [Round]) -> List<Look> {
 
 fn Room.going_out(self, last: [Candidate], tied: [Candidate], loser: Candidate) -> Event {
   if tied.size == 1 { return :eliminate(loser) }
-  if @must_all_go(last) { :clear(last) } else { :draw(tied, loser) }
+  if @voteless_all_go(last) { :voteless_out(last) } else { :draw(tied, loser) }
 }
 
 fn Room.histories(self, losers: List<Candidate>, one_in: Int, past: List<Round>) -> List<History> {

@@ -124,7 +124,7 @@ fn SlowReport.has_lookalike(self, round: Round, tied: [Candidate]) -> Bool {
   @tie_rounds.any(
     (losers, other) => other.running == round.running
       and other.winners == round.winners
-      and other.event is :draw(others, _) | :clear(others)
+      and other.event is :draw(others, _) | :voteless_out(others)
       and others == tied
       and @tie_numbers[losers] != @tie_numbers[round.losers]
   )
@@ -172,7 +172,7 @@ fn SlowReport.tie(self, round: Round, verdict: Verdict) -> Text {
       outcomes = Set.of(tied.map(loser => @outcome(round.losers + [loser])))
       "{@situation(round, tied)}  Then: {outcomes.keys().join(" or ")}\n"
     }
-    :clear(tied) => @situation(round, tied)
+    :voteless_out(tied) => @situation(round, tied)
       + "  All of them go out, in any order.\n  Then: {@outcome(round.losers + tied[1..])}\n"
     else => panic("the round has a tie")
   }

@@ -87,8 +87,9 @@ fn decision(election: Election, round: Round, places: Places?) -> Text {
       "  {names[loser]} is last, and is out.\n" + balance(election, round, [], [loser], places)
     :draw(_, loser) => "  {names[loser]} loses the lot, and is out.\n"
       + balance(election, round, [], [loser], places)
-    :clear(last) => "  {election.names_of(last)} have no votes, and all go out in any order.\n"
-      + balance(election, round, [], last, places)
+    :voteless_out(last) =>
+      "  {election.names_of(last)} have no votes, and all go out in any order.\n"
+        + balance(election, round, [], last, places)
     :finish => balance(election, round, [], [], places)
   }
 }

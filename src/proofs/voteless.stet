@@ -2,21 +2,22 @@
 part of rules
 
 // All the hopefuls who have no votes are out.
-pub spec fn Position.cleared(self) -> Position {
+pub spec fn Position.without_voteless(self) -> Position {
   standings = @candidates()
-    .map(each => if @is_unwanted(each) { Standing.eliminated } else { @standings[each] })
+    .map(each => if @is_voteless(each) { Standing.eliminated } else { @standings[each] })
   Position { ..self, standings, is_transfer_due: true }
 }
 
-// Each paper is with a hopeful or is exhausted, and the next to go out can all be spared.
-pub spec fn Position.can_clear(self) -> Bool {
+// Each paper is with a hopeful or is exhausted, nobody has a quota, and the seats can be filled
+// without the voteless.
+pub spec fn Position.can_drop_voteless(self) -> Bool {
   (every paper in @papers {
     paper.value >= 0 and (paper.ranking.size == 0 or @is_hopeful(paper.ranking[0]))
   })
     and (every each in @candidates() { not @is_hopeful(each) or @votes(each) < @quota * @scale })
     and @scale > 0
     and @quota > 0
-    and @number(:elected) < @seats <= @number(:elected) + @cleared().number(:hopeful)
+    and @number(:elected) < @seats <= @number(:elected) + @without_voteless().number(:hopeful)
 }
 
 proof fn count_is_at_most(fewer: [Standing], more: [Standing]) {
@@ -49,7 +50,7 @@ proof fn no_paper_exceeds_votes(position: Position, candidate: Int) {
 }
 
 proof fn nothing_moves(position: Position, loser: Int, candidate: Int) {
-  require position.can_clear(), position.is_unwanted(loser)
+  require position.can_drop_voteless(), position.is_voteless(loser)
   claim position.eliminate(loser).transfer().votes(candidate) == position.votes(candidate)
 
   standings = position.eliminate(loser).standings
@@ -64,11 +65,11 @@ proof fn strike_out_twice(ranking: Ranking, first: [Standing], second: [Standing
   claim still_hopeful(still_hopeful(ranking, first), second) == still_hopeful(ranking, second)
 }
 
-proof fn clearing_moves_nothing(position: Position, candidate: Int) {
-  require position.can_clear()
-  claim position.cleared().move_papers().votes(candidate) == position.votes(candidate)
+proof fn dropping_moves_nothing(position: Position, candidate: Int) {
+  require position.can_drop_voteless()
+  claim position.without_voteless().move_papers().votes(candidate) == position.votes(candidate)
 
-  standings = position.cleared().standings
+  standings = position.without_voteless().standings
   prove every paper in position.papers {
     paper.value == 0 or still_hopeful(paper.ranking, standings).first() == paper.ranking.first()
   }
@@ -76,34 +77,36 @@ proof fn clearing_moves_nothing(position: Position, candidate: Int) {
 
 // When one of them has gone out, the rest are still in the same plight.
 proof fn one_fewer(position: Position, loser: Int) {
-  require position.can_clear(), position.is_unwanted(loser)
+  require position.can_drop_voteless(), position.is_voteless(loser)
 
   spec next = position.eliminate(loser).transfer()
-  claim next.can_clear()
-  claim next.cleared().transfer().is_like(position.cleared().transfer())
+  claim next.can_drop_voteless()
+  claim next.without_voteless().transfer().is_like(position.without_voteless().transfer())
 
   prove every each in position.candidates() { next.votes(each) == position.votes(each) } by {
     nothing_moves(position, loser, each)
   }
 
-  prove next.cleared().standings == position.cleared().standings
+  prove next.without_voteless().standings == position.without_voteless().standings
   prove every paper in position.papers {
-    still_hopeful(still_hopeful(paper.ranking, next.standings), position.cleared().standings)
-      == still_hopeful(paper.ranking, position.cleared().standings)
+    still_hopeful(
+      still_hopeful(paper.ranking, next.standings),
+      position.without_voteless().standings,
+    ) == still_hopeful(paper.ranking, position.without_voteless().standings)
   } by {
-    strike_out_twice(paper.ranking, next.standings, position.cleared().standings)
+    strike_out_twice(paper.ranking, next.standings, position.without_voteless().standings)
   }
 
   // Going out alone adds a round, but the next has the same votes.
-  moved = position.cleared().move_papers()
-  prove next.cleared().move_papers().papers == moved.papers
-  same_papers_same_round(next.cleared().move_papers(), moved)
+  moved = position.without_voteless().move_papers()
+  prove next.without_voteless().move_papers().papers == moved.papers
+  same_papers_same_round(next.without_voteless().move_papers(), moved)
   extra = position.eliminate(loser).move_papers().this_round()
   prove every each in 0..moved.standings.size {
     extra.votes(each) == moved.this_round().votes(each)
   } by {
     nothing_moves(position, loser, each)
-    clearing_moves_nothing(position, each)
+    dropping_moves_nothing(position, each)
   }
 
   repeated_round(position.rounds, extra, moved.this_round(), position.tie_rule, moved.standings)
@@ -114,14 +117,14 @@ proof fn same_papers_same_round(a: Position, b: Position) {
   claim a.this_round() == b.this_round()
 }
 
-proof fn unwanted_are_last(position: Position, loser: Int) {
-  require position.can_clear(), position.is_unwanted(loser), not position.is_transfer_due
+proof fn voteless_are_last(position: Position, loser: Int) {
+  require position.can_drop_voteless(), position.is_voteless(loser), not position.is_transfer_due
   claim position.next_move() == :eliminate_one_of(position.at_risk())
   claim position.last_placed().has(loser) and position.at_risk().size > 0
-  claim every each in position.last_placed() { position.is_unwanted(each) }
-  claim every each in position.at_risk() { position.is_unwanted(each) }
+  claim every each in position.last_placed() { position.is_voteless(each) }
+  claim every each in position.at_risk() { position.is_voteless(each) }
 
-  count_is_at_most(position.cleared().standings, position.eliminate(loser).standings)
+  count_is_at_most(position.without_voteless().standings, position.eliminate(loser).standings)
   prove position.first_with_quota() is none
   prove every each in position.hopefuls() { position.votes(each) >= 0 } by {
     no_paper_exceeds_votes(position, each)
@@ -132,42 +135,42 @@ proof fn unwanted_are_last(position: Position, loser: Int) {
   someone_stays_in_the_tie(position.last_placed(), position.rounds)
 }
 
-proof fn clearing_keeps_chances(position: Position, loser: Int, event: Event) {
-  require position.can_clear(), position.is_unwanted(loser)
+proof fn dropping_keeps_chances(position: Position, loser: Int, event: Event) {
+  require position.can_drop_voteless(), position.is_voteless(loser)
   decreases position.number(:hopeful)
-  claim position.eliminate(loser).chance(event) == position.cleared().chance(event)
+  claim position.eliminate(loser).chance(event) == position.without_voteless().chance(event)
 
   next = position.eliminate(loser).transfer()
   one_fewer(position, loser)
   transfer_comes_next(position.eliminate(loser), event)
-  transfer_comes_next(position.cleared(), event)
-  transfer_comes_next(next.cleared(), event)
-  like_chances(next.cleared().transfer(), position.cleared().transfer(), event)
-  if next.candidates().first_where(each => next.is_unwanted(each)) is some(another) {
-    unwanted_are_last(next, another)
+  transfer_comes_next(position.without_voteless(), event)
+  transfer_comes_next(next.without_voteless(), event)
+  like_chances(next.without_voteless().transfer(), position.without_voteless().transfer(), event)
+  if next.candidates().first_where(each => next.is_voteless(each)) is some(another) {
+    voteless_are_last(next, another)
     prove every each in next.at_risk() {
-      next.eliminate(each).chance(event) == next.cleared().chance(event)
+      next.eliminate(each).chance(event) == next.without_voteless().chance(event)
     } by {
-      clearing_keeps_chances(next, each, event)
+      dropping_keeps_chances(next, each, event)
     }
 
     ratio.average_of_equals(
       next.chances_if_out(next.at_risk(), event),
-      next.cleared().chance(event),
+      next.without_voteless().chance(event),
     )
   } else {
-    prove position.cleared() == position.eliminate(loser)
+    prove position.without_voteless() == position.eliminate(loser)
   }
 }
 
-pub proof fn clearing_settles_lot(position: Position, unwanted: Int, loser: Int) {
-  require position.can_clear(), position.is_unwanted(unwanted), position.may_lose(loser)
-  claim position.cleared().has_chances_of(position.eliminate(loser))
+pub proof fn dropping_settles_lot(position: Position, voteless: Int, loser: Int) {
+  require position.can_drop_voteless(), position.is_voteless(voteless), position.may_lose(loser)
+  claim position.without_voteless().has_chances_of(position.eliminate(loser))
 
-  unwanted_are_last(position, unwanted)
+  voteless_are_last(position, voteless)
   prove every event: Event {
-    position.eliminate(loser).chance(event) == position.cleared().chance(event)
+    position.eliminate(loser).chance(event) == position.without_voteless().chance(event)
   } by {
-    clearing_keeps_chances(position, loser, event)
+    dropping_keeps_chances(position, loser, event)
   }
 }
