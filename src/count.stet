@@ -460,8 +460,36 @@ pub fn Count.voteless_losers(self) -> List<Candidate> {
   if others >= @seats { voteless } else { [] }
 }
 
-// Settles a tie against `loser`. The voteless all go out at once, since drawing among n of them one
-// by one would pass through 2^n situations to reach the same one.
+// They all go out at once, since drawing among n of them one by one would pass through 2^n
+// situations to reach the same one.
+pub fn Count.eliminate_voteless(edit self, voteless: [Candidate]) {
+  proved require @position().next_move() is :eliminate_one_of(_)
+  proved require voteless == @voteless_losers(), voteless.size > 0
+  claim @position() == (old self).position().without_voteless()
+  claim @position().number(:hopeful) == (old self).position().number(:hopeful) - voteless.size
+  claim @position().number(:elected) == (old self).position().number(:elected)
+
+  spec before = @position()
+  for at, loser in voteless {
+    invariant @position().number(:hopeful) == before.number(:hopeful) - at
+    invariant @position().number(:elected) == before.number(:elected)
+    invariant @seats == old @seats
+      and @cast == old @cast
+      and identical(@piles, old @piles)
+      and @scale == old @scale
+    invariant @standings.size == before.standings.size and (at == 0 or @is_transfer_due)
+    invariant every each, standing in @standings {
+      standing == if voteless[..at].has(each) { :eliminated } else { before.standings[each] }
+    }
+
+    @eliminate(loser)
+  }
+
+  prove every each in before.candidates() { voteless.has(each) == before.is_voteless(each) }
+  prove @standings == before.without_voteless().standings
+}
+
+// Settles a tie against `loser`, or against all of the voteless if none of them is needed.
 pub fn Count.lose_lot(edit self, loser: Candidate) {
   proved require @position().may_lose(loser)
   claim @position().moves_left() < (old self).position().moves_left()
@@ -471,36 +499,13 @@ pub fn Count.lose_lot(edit self, loser: Candidate) {
 
   spec before = @position()
   voteless = @voteless_losers()
-  if voteless.is_empty() { @eliminate(loser) }
-  for at, other in voteless {
-    invariant if voteless.size > 0 {
-      @position().number(:hopeful) == (old self).position().number(:hopeful) - at
-    }
-
-    invariant @position().number(:elected) == (old self).position().number(:elected)
-    invariant @seats == old @seats
-      and @cast == old @cast
-      and identical(@piles, old @piles)
-      and @scale == old @scale
-    invariant @standings.size == before.standings.size and (at == 0 or @is_transfer_due)
-    invariant if voteless.size > 0 {
-      every each, standing in @standings {
-        standing == if voteless[..at].has(each) { :eliminated } else { before.standings[each] }
-      }
-    }
-
-    invariant voteless.size > 0 or @position() == before.eliminate(loser)
-
-    @eliminate(other)
-  }
-
-  proof if voteless.size > 0 {
-    prove every each in before.candidates() { voteless.has(each) == before.is_voteless(each) }
-    prove @standings == before.without_voteless().standings
-    prove @position() == before.without_voteless()
+  if voteless.is_empty() {
+    @eliminate(loser)
+  } else {
+    @eliminate_voteless(voteless)
     prove before.can_drop_voteless()
     prove before.is_voteless(voteless[0])
-    rules.dropping_settles_lot(before, voteless[0], loser)
+    proof rules.dropping_settles_lot(before, voteless[0], loser)
   }
 }
 

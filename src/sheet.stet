@@ -139,7 +139,7 @@ pub fn write(election: Election, losers: [Text], places: Places? = none) -> Shee
       }
       :draw(tied) if not count.voteless_losers().is_empty() => {
         text += "  {election.names_of(tied)} have no votes, and all go out in any order.\n"
-        count.lose_lot(tied[0])
+        count.eliminate_voteless(count.voteless_losers())
       }
       :draw(tied) => {
         text += tie_for_last(election, rounds, count.last_hopefuls())
