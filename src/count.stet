@@ -74,13 +74,24 @@ pub type Tally {
   pub readonly scale: Nat,
 }
 
-pub fn Tally.total_held(self) -> Nat {
+fn Tally.total_held(self) -> Nat {
   claim result.value() == @held.sum(votes => votes.value())
 
   var total = Nat.zero()
   for votes in @held { total = total.add(votes) }
   total
 }
+
+// A tally with the candidates' votes added together.
+pub type Totals {
+  pub readonly held: Nat,
+  pub readonly transferred: Nat,
+  pub readonly exhausted: Nat,
+  pub readonly scale: Nat,
+  pub readonly cast: Int where it >= 0,
+}
+  claim @scale.value() > 0
+  claim @held.value() + @transferred.value() + @exhausted.value() == @cast * @scale.value()
 
 // What the rules say has to happen next.
 pub type Step =
@@ -230,6 +241,22 @@ pub fn Count.tally(self) -> Tally {
   }
 
   Tally { held, transferred, exhausted, scale: @scale }
+}
+
+pub fn Count.totals(self) -> Totals {
+  spec exact = @tally()
+  claim result.held.value() == exact.held.sum(votes => votes.value())
+  claim result.transferred == exact.transferred and result.exhausted == exact.exhausted
+  claim result.scale == exact.scale and result.cast == @cast
+
+  tally = @tally()
+  Totals {
+    held: tally.total_held(),
+    transferred: tally.transferred,
+    exhausted: tally.exhausted,
+    scale: tally.scale,
+    cast: @cast,
+  }
 }
 
 // The board has a different candidate in each seat. It has all the winners, and none of the losers.

@@ -1,6 +1,6 @@
 // Rounds votes for showing. The count never sees these figures.
 import big { Nat }
-import ./count { Count }
+import ./count { Totals }
 
 part proofs/decimals
 
@@ -87,57 +87,55 @@ spec fn Balance.adds_up_to(self, cast: Int, places: Places) -> Bool {
 // The three nearest figures can miss the ballots cast by a step, which would show a vote being lost
 // or invented. So one is what the other two leave, which is the nearest whenever that adds up. It's
 // never the transferred votes, since they're read out beside those of the candidate who went out.
-pub fn balance(count: Count, places: Places) -> Balance {
-  spec exact = count.tally()
+pub fn balance(exact: Totals, places: Places) -> Balance {
   spec all_nearest = Balance {
-    held: nearest(exact.total_held(), exact.scale, places),
+    held: nearest(exact.held, exact.scale, places),
     transferred: nearest(exact.transferred, exact.scale, places),
     exhausted: nearest(exact.exhausted, exact.scale, places),
   }
 
   // No vote is shown as lost or invented.
-  claim result.adds_up_to(count.cast, places)
+  claim result.adds_up_to(exact.cast, places)
 
   // Every figure is the nearest, unless those don't add up. Then held or exhausted isn't.
-  spec is_held_nearest = result.held.is_nearest(exact.total_held(), exact.scale)
+  spec is_held_nearest = result.held.is_nearest(exact.held, exact.scale)
   spec is_exhausted_nearest = result.exhausted.is_nearest(exact.exhausted, exact.scale)
   claim result.transferred.is_nearest(exact.transferred, exact.scale)
   claim is_held_nearest or is_exhausted_nearest
-  claim if all_nearest.adds_up_to(count.cast, places) { is_held_nearest and is_exhausted_nearest }
+  claim if all_nearest.adds_up_to(exact.cast, places) { is_held_nearest and is_exhausted_nearest }
 
   // Even that one is out by less than a step, so a figure that needs no rounding is shown as it is.
-  claim result.held.is_within_a_step(exact.total_held(), exact.scale)
+  claim result.held.is_within_a_step(exact.held, exact.scale)
   claim result.exhausted.is_within_a_step(exact.exhausted, exact.scale)
 
   // A figure is pointed out exactly when it isn't the nearest, as "up" if it's above the votes.
   claim match result.adjustment {
     none => is_held_nearest and is_exhausted_nearest
     some(:held(direction)) => not is_held_nearest
-      and (direction == :up) == (result.held.excess(exact.total_held(), exact.scale) > 0)
+      and (direction == :up) == (result.held.excess(exact.held, exact.scale) > 0)
     some(:exhausted(direction)) => not is_exhausted_nearest
       and (direction == :up) == (result.exhausted.excess(exact.exhausted, exact.scale) > 0)
   }
 
-  tally = count.tally()
-  cast = Nat.from_u64(u64(count.cast))
-  held = nearest(tally.total_held(), tally.scale, places)
-  transferred = nearest(tally.transferred, tally.scale, places)
-  exhausted = nearest(tally.exhausted, tally.scale, places)
-  figures = if needs_rounding(tally.total_held(), tally.scale, places) {
+  cast = Nat.from_u64(u64(exact.cast))
+  held = nearest(exact.held, exact.scale, places)
+  transferred = nearest(exact.transferred, exact.scale, places)
+  exhausted = nearest(exact.exhausted, exact.scale, places)
+  figures = if needs_rounding(exact.held, exact.scale, places) {
     proof two_fit(
-      transferred, tally.transferred, exhausted, tally.exhausted, tally.scale, count.cast,
+      transferred, exact.transferred, exhausted, exact.exhausted, exact.scale, exact.cast,
     )
     rest = rest_of(cast, transferred, exhausted)
-    proof never_a_step_short(rest, tally.total_held(), tally.scale)
-    adjustment = rest.departure(tally.total_held(), tally.scale).map(way => Adjustment.held(way))
+    proof never_a_step_short(rest, exact.held, exact.scale)
+    adjustment = rest.departure(exact.held, exact.scale).map(way => Adjustment.held(way))
     Balance { held: rest, transferred, exhausted, adjustment }
   } else {
-    proof two_fit(held, tally.total_held(), transferred, tally.transferred, tally.scale, count.cast)
+    proof two_fit(held, exact.held, transferred, exact.transferred, exact.scale, exact.cast)
     rest = rest_of(cast, held, transferred)
-    adjustment = rest.departure(tally.exhausted, tally.scale).map(way => Adjustment.exhausted(way))
+    adjustment = rest.departure(exact.exhausted, exact.scale).map(way => Adjustment.exhausted(way))
     Balance { held, transferred, exhausted: rest, adjustment }
   }
 
-  proof excesses_cancel(figures, count, places)
+  proof excesses_cancel(figures, exact, places)
   figures
 }

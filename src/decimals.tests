@@ -1,3 +1,4 @@
+import ./count { Count }
 import ./testing/samples { election_of }
 import ./testing/value
 
@@ -29,7 +30,7 @@ fn second_round(ballots: Str, places: Places) -> Text {
   count.elect(0)
   count.transfer()
   count.eliminate(1)
-  figures = balance(count, places)
+  figures = balance(count.totals(), places)
   "{figures.held} + {figures.transferred} + {figures.exhausted} = {count.cast}"
 }
 

@@ -1,6 +1,6 @@
 // Writes out one count round by round, given who has lost the lots so far.
 import big { Nat }
-import ./count { Count, Tally, last_placed }
+import ./count { Count, Tally, Totals, last_placed }
 import ./decimals { Adjustment, Places }
 import ./draws
 import ./election { Candidate, Election, find_candidate }
@@ -49,18 +49,17 @@ table adjustment_line(adjustment: Adjustment?) -> Text {
   some(:exhausted(way)) => "  Exhausted is rounded {way.name} so that the figures add up.\n"
 }
 
-fn balance(count: Count, places: Places?) -> Text {
+fn balance(totals: Totals, places: Places?) -> Text {
   if places is some(digits) {
-    rounded = decimals.balance(count, digits)
-    return balance_line(rounded.held, rounded.transferred, rounded.exhausted, count.cast)
+    rounded = decimals.balance(totals, digits)
+    return balance_line(rounded.held, rounded.transferred, rounded.exhausted, totals.cast)
       + adjustment_line(rounded.adjustment)
   }
 
-  tally = count.tally()
-  held = Fraction(tally.total_held(), tally.scale)
-  transferred = Fraction(tally.transferred, tally.scale)
-  exhausted = Fraction(tally.exhausted, tally.scale)
-  balance_line(held, transferred, exhausted, count.cast)
+  held = Fraction(totals.held, totals.scale)
+  transferred = Fraction(totals.transferred, totals.scale)
+  exhausted = Fraction(totals.exhausted, totals.scale)
+  balance_line(held, transferred, exhausted, totals.cast)
 }
 
 // Names all who are last, and then those who stay in the tie after each round that narrows it.
@@ -144,7 +143,7 @@ pub fn write(election: Election, losers: [Text], places: Places? = none) -> Shee
       :draw(tied) => {
         text += tie_for_last(election, rounds, count.last_hopefuls())
         name = losers.get(lots_drawn)
-          else return Sheet { text: text + balance(count, places), at_lot: count }
+          else return Sheet { text: text + balance(count.totals(), places), at_lot: count }
 
         loser = find_loser(election, tied, name)
         text += "  {election.names[loser]} loses the lot, and is out.\n"
@@ -152,14 +151,14 @@ pub fn write(election: Election, losers: [Text], places: Places? = none) -> Shee
         lots_drawn += 1
       }
       :transfer => {
-        text += balance(count, places)
+        text += balance(count.totals(), places)
         count.transfer()
         rounds.push(count.tally())
         text += "\nRound {rounds.size}\n{standings(election, count, places)}"
       }
       :finish(board) => {
         if losers.get(lots_drawn) is some(name) { fail WrongLoser.no_lot_left(name) }
-        text += "{balance(count, places)}\nThe board: {election.names_of(board)}\n"
+        text += "{balance(count.totals(), places)}\nThe board: {election.names_of(board)}\n"
         return Sheet { text, at_lot: none }
       }
     }

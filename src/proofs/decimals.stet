@@ -21,12 +21,9 @@ proof fn two_fit(one: Figure, votes: Nat, other: Figure, other_votes: Nat, scale
 }
 
 // If three figures add up to the ballots cast, what one has too much the others have too little.
-proof fn excesses_cancel(figures: Balance, count: Count, places: Places) {
-  spec exact = count.tally()
-
-  require figures.adds_up_to(count.cast, places)
-
-  claim figures.held.excess(exact.total_held(), exact.scale)
+proof fn excesses_cancel(figures: Balance, exact: Totals, places: Places) {
+  require figures.adds_up_to(exact.cast, places)
+  claim figures.held.excess(exact.held, exact.scale)
       + figures.transferred.excess(exact.transferred, exact.scale)
       + figures.exhausted.excess(exact.exhausted, exact.scale)
     == 0
