@@ -55,18 +55,24 @@ fn rest_of(cast: Nat, one: Figure, other: Figure) -> Figure {
   Figure { steps: steps else panic("two figures are within the total"), places: one.places }
 }
 
+// The figures of a balance that may have to give way.
+pub type Part = held | exhausted
+
 pub type Direction = up | down
 
-// The figure of a balance that gave way, and which side of the exact votes it's on.
-pub type Adjustment = held(Direction) | exhausted(Direction)
+// Says which figure gave way, and which side of the exact votes it's on.
+pub data Adjustment { part: Part, direction: Direction }
 
-// Returns none if this is the nearest figure.
-fn Figure.departure(self, votes: Nat, scale: Nat) -> Direction? {
+// Returns none if this is the nearest figure to the part's votes.
+fn Figure.adjustment(self, part: Part, votes: Nat, scale: Nat) -> Adjustment? {
   claim (result is none) == @is_nearest(votes, scale)
-  claim if result is some(direction) { (direction == :up) == (@excess(votes, scale) > 0) }
+  claim if result is some(adjustment) {
+    adjustment.part == part and (adjustment.direction == :up) == (@excess(votes, scale) > 0)
+  }
 
   order = @steps.compare(nearest(votes, scale, @places).steps)
-  if order == 0 { none } else if order > 0 { :up } else { :down }
+  if order == 0 { return none }
+  Adjustment { part, direction: if order > 0 { :up } else { :down } }
 }
 
 pub data Balance {
@@ -85,8 +91,8 @@ spec fn Balance.adds_up_to(self, cast: Int, places: Places) -> Bool {
 }
 
 // The three nearest figures can miss the ballots cast by a step, which would show a vote being lost
-// or invented. So one is what the other two leave, which is the nearest whenever that adds up. It's
-// never the transferred votes, since they're read out beside those of the candidate who went out.
+// or invented. Then held gives way, or exhausted if held needs no rounding, and `adjustment` marks
+// it. Transferred never does, since it's read out beside the votes of the candidate who went out.
 pub fn balance(exact: Totals, places: Places) -> Balance {
   spec all_nearest = Balance {
     held: nearest(exact.held, exact.scale, places),
@@ -111,29 +117,29 @@ pub fn balance(exact: Totals, places: Places) -> Balance {
   // A figure is pointed out exactly when it isn't the nearest, as "up" if it's above the votes.
   claim match result.adjustment {
     none => is_held_nearest and is_exhausted_nearest
-    some(:held(direction)) => not is_held_nearest
+    some(Adjustment { part: :held, direction }) => not is_held_nearest
       and (direction == :up) == (result.held.excess(exact.held, exact.scale) > 0)
-    some(:exhausted(direction)) => not is_exhausted_nearest
+    some(Adjustment { part: :exhausted, direction }) => not is_exhausted_nearest
       and (direction == :up) == (result.exhausted.excess(exact.exhausted, exact.scale) > 0)
   }
 
-  cast = Nat.from_u64(u64(exact.cast))
   held = nearest(exact.held, exact.scale, places)
   transferred = nearest(exact.transferred, exact.scale, places)
   exhausted = nearest(exact.exhausted, exact.scale, places)
-  figures = if needs_rounding(exact.held, exact.scale, places) {
-    proof two_fit(
-      transferred, exact.transferred, exhausted, exact.exhausted, exact.scale, exact.cast,
-    )
-    rest = rest_of(cast, transferred, exhausted)
-    proof never_a_step_short(rest, exact.held, exact.scale)
-    adjustment = rest.departure(exact.held, exact.scale).map(way => Adjustment.held(way))
-    Balance { held: rest, transferred, exhausted, adjustment }
-  } else {
-    proof two_fit(held, exact.held, transferred, exact.transferred, exact.scale, exact.cast)
-    rest = rest_of(cast, held, transferred)
-    adjustment = rest.departure(exact.exhausted, exact.scale).map(way => Adjustment.exhausted(way))
-    Balance { held, transferred, exhausted: rest, adjustment }
+  part: Part = if needs_rounding(exact.held, exact.scale, places) { :held } else { :exhausted }
+
+  // That part gets what the other two leave, which is its nearest figure whenever those add up.
+  (votes, other) = if part == :held { (exact.held, exhausted) } else { (exact.exhausted, held) }
+  spec other_votes = if part == :held { exact.exhausted } else { exact.held }
+  proof two_fit(other, other_votes, transferred, exact.transferred, exact.scale, exact.cast)
+  rest = rest_of(Nat.from_u64(u64(exact.cast)), other, transferred)
+  proof if part == :held { never_a_step_short(rest, votes, exact.scale) }
+
+  figures = Balance {
+    held: if part == :held { rest } else { held },
+    transferred,
+    exhausted: if part == :exhausted { rest } else { exhausted },
+    adjustment: rest.adjustment(part, votes, exact.scale),
   }
 
   proof excesses_cancel(figures, exact, places)

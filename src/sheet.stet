@@ -43,17 +43,20 @@ fn balance_line<T: Shown>(held: T, transferred: T, exhausted: T, cast: Int) -> T
   "  {held} held + {transferred} transferred + {exhausted} exhausted = {cast}\n"
 }
 
-table adjustment_line(adjustment: Adjustment?) -> Text {
-  none                  => ""
-  some(:held(way))      => "  Held is rounded {way.name} so that the figures add up.\n"
-  some(:exhausted(way)) => "  Exhausted is rounded {way.name} so that the figures add up.\n"
+fn adjustment_line(adjustment: Adjustment) -> Text {
+  part = match adjustment.part {
+    :held => "Held"
+    :exhausted => "Exhausted"
+  }
+
+  "  {part} is rounded {adjustment.direction.name} so that the figures add up.\n"
 }
 
 fn balance(totals: Totals, places: Places?) -> Text {
   if places is some(digits) {
     rounded = decimals.balance(totals, digits)
     return balance_line(rounded.held, rounded.transferred, rounded.exhausted, totals.cast)
-      + adjustment_line(rounded.adjustment)
+      + (rounded.adjustment.map(adjustment => adjustment_line(adjustment)) else "")
   }
 
   held = Fraction(totals.held, totals.scale)
