@@ -156,25 +156,35 @@ fn Report.situation(self, id: TieId) -> Text {
   text
 }
 
-// Shows what each result of the lot does to the candidates whose chances depend on it. If there are
-// none, it says why the lot still matters.
-fn Report.stakes(self, tie: Tie) -> Text {
+// A candidate's chance of a seat after each way that a lot can fall.
+data Stake { candidate: Candidate, chances: List<Fraction> }
+
+// Returns a stake for each candidate whose chance depends on the lot.
+fn Report.stakes(self, tie: Tie) -> List<Stake> {
   branch_odds = tie.branches.map(branch => @draws.odds(branch.next))
-  headings: List<Text> = ["If out", "Then"]
-  var rows: List<List<Text>> = [headings]
+  var stakes = List<Stake>()
+  for candidate in 0..@election.names.size {
+    chances = branch_odds.map(odds => seat_chance(odds, candidate))
+    if chances.any(chance => chance != chances[0]) { stakes.push(Stake { candidate, chances }) }
+  }
+
+  stakes
+}
+
+// Shows what each result of the lot leads to. If nobody has a stake, it says why the lot matters.
+fn Report.table_of_stakes(self, tie: Tie) -> Text {
+  stakes = @stakes(tie)
+  var rows: List<List<Text>> = [["If out", "Then"]]
   for branch in tie.branches {
     rows.push([@election.names[branch.loser], @outcome(branch.next)])
   }
 
-  for candidate, name in @election.names {
-    chances = branch_odds.map(odds => seat_chance(odds, candidate))
-    if chances.all(chance => chance == chances[0]) { continue }
-
-    rows[0].push(name)
-    for index, chance in chances { rows[index + 1].push("{chance}") }
+  for stake in stakes {
+    rows[0].push(@election.names[stake.candidate])
+    for index, chance in stake.chances { rows[index + 1].push("{chance}") }
   }
 
-  if rows[0] != headings { return indented_table(rows, []) }
+  if not stakes.is_empty() { return indented_table(rows, []) }
   "  Nobody's chance of a seat depends on this lot, but who sits with whom does.\n"
     + indented_table(rows, [])
 }
@@ -207,7 +217,7 @@ fn Report.ties(self, verdict: Verdict) -> Text {
 
     tie = @draws.ties[id]
     text += "\n" + @situation(id)
-    text += if verdict == :decisive { @stakes(tie) } else { @sequels(tie) }
+    text += if verdict == :decisive { @table_of_stakes(tie) } else { @sequels(tie) }
   }
 
   text
