@@ -129,9 +129,8 @@ fn Report.describe(self, approach: Approach) -> Text {
 }
 
 // Says who is tied, and what has happened by then.
-fn Report.situation(self, id: TieId) -> Text {
+fn Report.situation(self, id: TieId, entry: TieEntry) -> Text {
   tie = @draws.ties[id]
-  entry = @tie_entries[id]
   tied = tied_in(tie)
   tally = tie.count.tally()
   votes = Fraction(tally.held[tied[0]], tally.scale)
@@ -216,7 +215,7 @@ fn Report.ties(self, verdict: Verdict) -> Text {
     if entry.verdict != verdict { continue }
 
     tie = @draws.ties[id]
-    text += "\n" + @situation(id)
+    text += "\n" + @situation(id, entry)
     text += if verdict == :decisive { @table_of_stakes(tie) } else { @sequels(tie) }
   }
 

@@ -6,20 +6,19 @@ import ./testing/samples {
 import ./testing/slow_count { History, Situation }
 import ./testing/slow_report { SlowReport, TieNumbers, only_pairings }
 
-// Returns what each tie's entry says that a member could check against the count on the night.
-fn descriptions(report: Str) -> List<Text> {
-  entries = report.split_text("\n\n").filter(paragraph => paragraph.starts_with("Tie "))
-  entries.map(entry => {
-    (_, some(unnumbered)) = entry.cut(':') else panic("an entry begins with its number")
-    facts = unnumbered.cut_text("  Nobody's").0.cut_text("  If out").0.cut_text("  Then:").0
-    facts.lines().filter(line => not line.starts_with("  Chance")).join("\n")
-  })
-}
-
+// On the night, a member can't check a tie's number or its chance against the count. So the ties'
+// situations have to differ even if they're all given the same ones.
 fn check_ties_differ(election: Election) {
-  described = descriptions(write(election))
-  expect described.size == draws.follow(election).ties.size
-  for description in described { expect described.count(each => each == description) == 1 }
+  report = Report(election)
+  printed = write(election)
+  expect printed.count("\n\nTie ") == report.draws.ties.size
+
+  anonymous = TieEntry { number: 0, verdict: :harmless, chance: Fraction.whole(0) }
+  var described = Set<Text>()
+  for id, entry in report.tie_entries {
+    expect printed.contains(report.situation(id, entry))
+    expect described.add(report.situation(id, anonymous))
+  }
 }
 
 // Takes the ties' numbers from the real report.
