@@ -1,11 +1,10 @@
 // Writes out one count round by round, given who has lost the lots so far.
-import big { Nat }
-import ./count { Count, Tally, Totals, last_placed }
-import ./decimals { Adjustment, Places }
+import ./count { Count, Tally, last_placed }
+import ./decimals { Places }
 import ./draws
 import ./election { Candidate, Election, find_candidate }
-import ./fraction { Fraction }
 import ./layout { heading, indented_table }
+import ./notation { Exact, Notation, Rounded }
 
 // A name was given as the loser of a lot that it couldn't have lost.
 pub type WrongLoser = not_tied(name: Text, tied: Text) | no_lot_left(name: Text)
@@ -17,18 +16,11 @@ pub fn WrongLoser.message(self) -> Text {
   }
 }
 
-fn figure(votes: Nat, scale: Nat, places: Places?) -> Text {
-  match places {
-    none => "{Fraction(votes, scale)}"
-    some(digits) => "{decimals.nearest(votes, scale, digits)}"
-  }
-}
-
-fn standings(election: Election, count: Count, places: Places?) -> Text {
+fn standings(election: Election, count: Count, notation: any Notation) -> Text {
   tally = count.tally()
   var rows = List<List<Text>>()
   for candidate, standing in count.standings {
-    votes = figure(tally.held[candidate], tally.scale, places)
+    votes = notation.figure(tally.held[candidate], tally.scale)
     match standing {
       :hopeful => rows.push([election.names[candidate], votes])
       :elected => rows.push([election.names[candidate], votes, "elected"])
@@ -36,33 +28,7 @@ fn standings(election: Election, count: Count, places: Places?) -> Text {
     }
   }
 
-  indented_table(rows, [:left, if places is none { :left } else { :right }])
-}
-
-fn balance_line<T: Shown>(held: T, transferred: T, exhausted: T, cast: Int) -> Text {
-  "  {held} held + {transferred} transferred + {exhausted} exhausted = {cast}\n"
-}
-
-fn adjustment_line(adjustment: Adjustment) -> Text {
-  part = match adjustment.part {
-    :held => "Held"
-    :exhausted => "Exhausted"
-  }
-
-  "  {part} is rounded {adjustment.direction.name} so that the figures add up.\n"
-}
-
-fn balance(totals: Totals, places: Places?) -> Text {
-  if places is some(digits) {
-    rounded = decimals.balance(totals, digits)
-    return balance_line(rounded.held, rounded.transferred, rounded.exhausted, totals.cast)
-      + (rounded.adjustment.map(adjustment => adjustment_line(adjustment)) else "")
-  }
-
-  held = Fraction(totals.held, totals.scale)
-  transferred = Fraction(totals.transferred, totals.scale)
-  exhausted = Fraction(totals.exhausted, totals.scale)
-  balance_line(held, transferred, exhausted, totals.cast)
+  indented_table(rows, [:left, notation.alignment()])
 }
 
 // Names all who are last, and then those who stay in the tie after each round that narrows it.
@@ -118,9 +84,16 @@ pub fn Sheet.advice(self) -> Text? {
 pub fn write(election: Election, losers: [Text], places: Places? = none) -> Sheet {
   claim terminates
 
+  match places {
+    none => write_in(Exact {}, election, losers)
+    some(digits) => write_in(Rounded { places: digits }, election, losers)
+  }
+}
+
+fn write_in(notation: any Notation, election: Election, losers: [Text]) -> Sheet {
   var count = Count.start(election), lots_drawn = 0
   var rounds: List<Tally> = [count.tally()]
-  var text = "{heading(election)}\nRound 1\n{standings(election, count, places)}"
+  var text = "{heading(election)}\nRound 1\n{standings(election, count, notation)}"
   loop {
     decreases count.position().moves_left()
 
@@ -146,7 +119,7 @@ pub fn write(election: Election, losers: [Text], places: Places? = none) -> Shee
       :draw(tied) => {
         text += tie_for_last(election, rounds, count.last_hopefuls())
         name = losers.get(lots_drawn)
-          else return Sheet { text: text + balance(count.totals(), places), at_lot: count }
+          else return Sheet { text: text + notation.balance(count.totals()), at_lot: count }
 
         loser = find_loser(election, tied, name)
         text += "  {election.names[loser]} loses the lot, and is out.\n"
@@ -154,14 +127,14 @@ pub fn write(election: Election, losers: [Text], places: Places? = none) -> Shee
         lots_drawn += 1
       }
       :transfer => {
-        text += balance(count.totals(), places)
+        text += notation.balance(count.totals())
         count.transfer()
         rounds.push(count.tally())
-        text += "\nRound {rounds.size}\n{standings(election, count, places)}"
+        text += "\nRound {rounds.size}\n{standings(election, count, notation)}"
       }
       :finish(board) => {
         if losers.get(lots_drawn) is some(name) { fail WrongLoser.no_lot_left(name) }
-        text += "{balance(count.totals(), places)}\nThe board: {election.names_of(board)}\n"
+        text += "{notation.balance(count.totals())}\nThe board: {election.names_of(board)}\n"
         return Sheet { text, at_lot: none }
       }
     }
