@@ -6,6 +6,7 @@ import ./ballot_file
 import ./decimals { Places }
 import ./draws
 import ./election { Positive, TieRule }
+import ./replay
 import ./report
 import ./sheet
 
@@ -61,7 +62,7 @@ fn main() -> u8 {
   run(options) catch e {
     return match e {
       ballot_file.Problem(problem) => report_error(1, problem.message())
-      sheet.WrongLoser(wrong) => report_error(2, wrong.message())
+      replay.WrongLoser(wrong) => report_error(2, wrong.message())
       io.Error(reason) => report_error(2, "{reason}")
       LostOutput(lost) => report_error(3, "the output is incomplete: {lost.reason}")
     }
