@@ -45,9 +45,7 @@ fn run(options: Options) {
   var election = ballot_file.parse(file, options.seats)
   election.tie_rule = options.ties
   if options.rounds {
-    rounds = sheet.write(election, options.lost, options.decimals)
-    print(rounds.text)
-    if rounds.advice() is some(advice) { print("\n{advice}\n") }
+    sheet.write(election, options.lost, options.decimals).print_with(print)
   } else {
     print(report.write(election))
   }

@@ -46,7 +46,7 @@ fn write_rounds(election: Election, rounds: [RoundRecord], notation: any Notatio
 }
 
 // `text` has the heading and the rounds, and then the board unless they stop at a lot.
-pub type Sheet { pub readonly text: Text, at_lot: Count? }
+pub type Sheet { text: Text, at_lot: Count? }
   claim if @at_lot is some(count) { count.position().is_at_stop() }
 
 // Stops at the board, or at the first tie that `losers` doesn't settle. Votes are written as exact
@@ -71,7 +71,7 @@ pub fn write(election: Election, losers: [Text], places: Places? = none) -> Shee
 
 // Says whether the lot needs witnesses, if the rounds stop at one. This follows every later draw,
 // so it can take very long.
-pub fn Sheet.advice(self) -> Text? {
+fn Sheet.advice(self) -> Text? {
   claim terminates
 
   count = try @at_lot
@@ -82,4 +82,10 @@ pub fn Sheet.advice(self) -> Text? {
     :neutral => "A lot is needed. It changes no odds, though a later draw still decides the board."
     :harmless => "A lot is needed. It's harmless: the board is the same however it falls."
   }
+}
+
+// Hands over the rounds first, so that they never wait for the advice.
+pub fn Sheet.print_with<E>(self, print: fn(Str) fails E) {
+  print(@text)
+  if @advice() is some(advice) { print("\n{advice}\n") }
 }

@@ -7,10 +7,30 @@ import ./testing/slow_sheet { slow_sheets }
 const fractional = "A, B, C; 4: A > B; 2: A > C; A; 2: B; 3: C"
 const tied = "A, B, C, D, E; A > C; B > C; 2: C"
 
-// The rounds, and then any advice.
 fn printed(election: Election, losers: [Text], places: Places? = none) -> Text {
-  sheet = write(election, losers, places)
-  if sheet.advice() is some(advice) { "{sheet.text}\n{advice}\n" } else { sheet.text }
+  var output = ""
+  write(election, losers, places).print_with(text => output.add(text))
+  output
+}
+
+// Returns all that's printed around the rounds' tables and balances, which are in this notation.
+fn around_figures(
+  sheet: Str,
+  election: Election,
+  losers: [Text],
+  notation: any Notation,
+) -> List<Text> {
+  var pieces = List<Text>(), rest = sheet
+  for round in Replay(election, losers).rounds {
+    for figures in [standings(election, round.opening, notation), notation.balance(round.totals)] {
+      (before, some(after)) = rest.cut_text(figures) else panic("each round's figures are printed")
+      pieces.push(before)
+      rest = after
+    }
+  }
+
+  pieces.push(rest)
+  pieces
 }
 
 fn check_sheets(election: Election, places: Places? = none) {
@@ -141,20 +161,15 @@ test "every sheet in decimals is the slow count's where a figure gives way" {
     == Set.of(["Held is rounded down", "Held is rounded up", "Exhausted is rounded down"])
 }
 
-// Leaves out the candidates' votes, the balances, and the lines on how those were rounded.
-fn decisions(sheet: Str) -> List<Text> {
-  sheet.lines()
-    .filter(line => line.ends_with(".") or not line.starts_with("  "))
-    .filter(line => not line.ends_with(" so that the figures add up."))
-    .map(line => "{line}")
-}
-
 test "decimals change no decision, lot or advice" {
   set_time_limit(120s)
   for election in awkward_elections(each(TieRule.all)) {
     for lost, _ in slow_sheets(election, none) {
-      exact = decisions(printed(election, lost))
-      for places in 1..=6 { expect decisions(printed(election, lost, places)) == exact }
+      exact = around_figures(printed(election, lost), election, lost, Exact {})
+      for places in 1..=6 {
+        sheet = printed(election, lost, places)
+        expect around_figures(sheet, election, lost, Rounded { places }) == exact
+      }
     }
   }
 }
