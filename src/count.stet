@@ -531,7 +531,6 @@ pub fn Count.lose_lot(edit self, loser: Candidate) {
   } else {
     @eliminate_voteless(voteless)
     prove before.can_drop_voteless()
-    prove before.is_voteless(voteless[0])
     proof rules.dropping_settles_lot(before, voteless[0], loser)
   }
 }
