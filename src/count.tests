@@ -1,6 +1,8 @@
 import ./testing/samples { Sketch, election_of }
 
 fn Count.after(self, loser: Candidate) -> Count {
+  proved require @position().may_lose(loser)
+
   var next = copy self
   next.eliminate(loser)
   next.advance()
