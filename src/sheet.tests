@@ -1,6 +1,7 @@
 import ./election { TieRule }
 import ./testing/samples {
-  Sketch, awkward_elections, close_election, election_of, hard_cases, surplus_election,
+  Sketch, awkward_elections, close_election, election_of, hard_cases, seeded_sketch,
+  surplus_election,
 }
 import ./testing/slow_sheet { slow_sheets }
 
@@ -119,6 +120,15 @@ test "every sheet in decimals is the slow count's" (
 ) {
   set_time_limit(480s)
   check_sheets(sketch.election(tie_rule), places)
+}
+
+// The test above may stop after 200 elections, if one of them happens to be costly.
+test "every sheet in decimals is the slow count's in 1,800 small elections" {
+  set_time_limit(120s)
+  tie_rule = each(TieRule.all)
+  for seed in 0..1800 {
+    check_sheets(seeded_sketch(u64(seed)).election(tie_rule), 1 + seed % 6)
+  }
 }
 
 test "every sheet in decimals is the slow count's in awkward elections" {

@@ -33,6 +33,23 @@ fn BallotSketch.ballot(self, candidates: Int) -> Ballot {
   Ballot { ranking, copies: 1 + @copies % 3 }
 }
 
+// Returns a sketch that depends only on the seed.
+pub fn seeded_sketch(seed: u64) -> Sketch {
+  var rng = random.new(seed)
+  ballots = List.filled_by(1 + rng.below(12), _ => BallotSketch {
+    favorite: rng.below(60),
+    later: List.filled_by(rng.below(5), _ => Pick(rng.below(60))),
+    copies: rng.below(60),
+  })
+
+  Sketch {
+    candidates: rng.below(60),
+    seats: rng.below(60),
+    first: ballots[0],
+    others: ballots[1..],
+  }
+}
+
 // For two seats. X and Y tie, and neither can win. If X goes out, A sits with D or B with C. If Y
 // does, A sits with C or B with D. So each of those four has an even chance either way.
 pub const pairings = """
